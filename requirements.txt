@@ -1,0 +1,1 @@
+# files: legacy/margin_call.py
