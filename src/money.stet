@@ -19,3 +19,26 @@ pub type Multiple = Money where cent <= it <= max_amount
 
 // The default leaves every amount as it is.
 pub data Rounding { direction: Direction = :nearest, multiple: Multiple = cent }
+
+// To the nearest multiple, a half goes up.
+pub fn Rounding.apply(self, amount: Money) -> Money {
+  require 0 <= amount <= max_amount * 3
+
+  claim result.units % @multiple.units == 0
+  claim match @direction {
+    :up => amount <= result < amount + @multiple
+    :down => amount - @multiple < result <= amount
+    :nearest => -@multiple < (result - amount) * 2 <= @multiple
+  }
+
+  claim result >= 0
+
+  excess = amount % @multiple
+  goes_up = match @direction {
+    :up => excess > 0
+    :down => false
+    :nearest => excess * 2 >= @multiple
+  }
+
+  if goes_up { amount - excess + @multiple } else { amount - excess }
+}

@@ -1,0 +1,79 @@
+// Works out the collateral that moves on one leg of an agreement. A leg has a holder, who is
+// secured, and a giver, who secures it. Each agreement has two legs, one for each party as holder.
+import ./money { Amount, Balance, Exposure, Money, Rounding, max_amount }
+
+pub type Threshold = limited(Amount) | unlimited
+
+// With the threshold first, an independent amount is owed even while the exposure is under it.
+pub type Order = independent_amount_first | threshold_first
+
+// The minimum is that of the party who would make the transfer.
+pub data TransferTerms { minimum: Amount = 0, rounding: Rounding = Rounding {} }
+
+pub data Terms {
+  order: Order,
+  threshold: Threshold,          // This is the giver's.
+  independent_amount: Exposure,  // This is the giver's, less the holder's.
+  held: Amount,                  // This is after discounts.
+  deliveries: TransferTerms,
+  returns: TransferTerms,
+}
+
+// Returns the part of an amount that's over the threshold.
+pub fn Threshold.excess(self, amount: Balance) -> Money {
+  match self {
+    :limited(limit) => max(amount - limit, 0)
+    :unlimited => 0
+  }
+}
+
+// Returns the collateral that the holder should have at this exposure.
+pub fn Terms.required(self, exposure: Exposure) -> Money {
+  claim 0 <= result <= max_amount * 2
+
+  match @order {
+    :independent_amount_first => @threshold.excess(exposure + @independent_amount)
+    :threshold_first => max(@threshold.excess(exposure) + @independent_amount, 0)
+  }
+}
+
+// Returns the unrounded amount. It's negative if the holder has too much.
+pub fn Terms.shortfall(self, exposure: Exposure) -> Money { @required(exposure) - @held }
+
+// Returns what the giver delivers, or what the holder returns if it's negative.
+pub fn Terms.movement(self, exposure: Exposure) -> Balance {
+  spec owed = @shortfall(exposure)
+
+  // Nothing moves while the unrounded amount is below the minimum.
+  claim if result > 0 { owed > 0 and owed >= @deliveries.minimum }
+  claim if result < 0 { owed < 0 and -owed >= @returns.minimum }
+
+  // A return never exceeds what is held.
+  claim -result <= @held
+
+  // What reaches the minimum is called for, rounded as that kind of transfer is.
+  claim if owed >= @deliveries.minimum { result == @deliveries.rounding.apply(owed) }
+  claim if -owed >= @returns.minimum { -result == min(@returns.rounding.apply(-owed), @held) }
+
+  // With the usual rounding, deliveries up and returns down, a transfer never leaves the holder
+  // with less than it should have.
+  claim if result > 0 and @deliveries.rounding.direction is :up {
+    @held + result >= @required(exposure)
+  }
+
+  claim if result < 0 and @returns.rounding.direction is :down {
+    @held + result >= @required(exposure)
+  }
+
+  shortfall = @shortfall(exposure)
+  if shortfall >= @deliveries.minimum { return @deliveries.rounding.apply(shortfall) }
+  if -shortfall >= @returns.minimum { return -min(@returns.rounding.apply(-shortfall), @held) }
+  0
+}
+
+// A larger exposure never leaves the holder with less collateral.
+pub proof fn more_exposure_never_calls_less(terms: Terms, low: Exposure, high: Exposure) {
+  require low <= high
+
+  claim terms.movement(low) <= terms.movement(high)
+}

@@ -1,0 +1,48 @@
+const sample = Terms {
+  order: :independent_amount_first,
+  threshold: :limited(1000),
+  independent_amount: 0,
+  held: 450,
+  deliveries: TransferTerms { minimum: 250, rounding: Rounding { direction: :up, multiple: 100 } },
+  returns: TransferTerms { minimum: 120, rounding: Rounding { direction: :down, multiple: 50 } },
+}
+
+test "a delivery starts exactly at the giver's minimum" {
+  expect sample.movement(1699.99) == 0
+  expect sample.movement(1700) == 300
+}
+
+test "a return starts exactly at the holder's minimum, even if it's then rounded below it" {
+  expect sample.movement(1330.01) == 0
+  expect sample.movement(1330) == -100
+}
+
+test "a return that rounds up stops at what's held" {
+  terms = Terms { ..sample, returns: sample.deliveries }
+  expect terms.movement(1050) == -400
+  expect terms.movement(each(1049.99, 1000, -max_amount)) == -450
+}
+
+test "a last balance below the minimum stays" {
+  expect Terms { ..sample, held: 119.99 }.movement(0) == 0
+}
+
+test "the declared order decides whether the threshold absorbs an independent amount" {
+  absorbed = Terms { ..sample, independent_amount: 300 }
+  on_top = Terms { ..absorbed, order: :threshold_first }
+  expect absorbed.required(600) == 0 and on_top.required(600) == 300
+  expect absorbed.required(800) == 100 and on_top.required(800) == 300
+  expect absorbed.required(1200) == 500 and on_top.required(1200) == 500
+}
+
+test "the holder's own independent amount can't make the requirement negative" {
+  terms = Terms { ..sample, independent_amount: -300, order: each(Order.all) }
+  expect terms.required(1200) == 0
+  expect terms.required(1400) == 100
+}
+
+test "under an unlimited threshold, only an independent amount that comes after it is owed" {
+  terms = Terms { ..sample, threshold: :unlimited, independent_amount: 300 }
+  expect terms.required(max_amount) == 0
+  expect Terms { ..terms, order: :threshold_first }.required(max_amount) == 300
+}
