@@ -1,0 +1,56 @@
+// Credit ratings, and thresholds that are tied to them.
+import ./margin { Threshold }
+
+// The long-term scale of S&P and Fitch, best first.
+pub table Rating | symbol: Str {
+  aaa            | "AAA"
+  aa_plus        | "AA+"
+  aa             | "AA"
+  aa_minus       | "AA-"
+  a_plus         | "A+"
+  a              | "A"
+  a_minus        | "A-"
+  bbb_plus       | "BBB+"
+  bbb            | "BBB"
+  bbb_minus      | "BBB-"
+  bb_plus        | "BB+"
+  bb             | "BB"
+  bb_minus       | "BB-"
+  b_plus         | "B+"
+  b              | "B"
+  b_minus        | "B-"
+  ccc_plus       | "CCC+"
+  ccc            | "CCC"
+  ccc_minus      | "CCC-"
+  cc             | "CC"
+  c              | "C"
+  d              | "D"
+}
+
+pub fn Rating.is_at_least(self, floor: Rating) -> Bool { Int(self) <= Int(floor) }
+
+// A band runs from its floor up to the next band. An unrated party is in none of them.
+pub data Band { floor: Rating, threshold: Threshold }
+
+// The bands may be in any order. The base is for a party that's in none, so a fixed threshold is
+// a base with no bands.
+pub data Schedule { base: Threshold = :limited(0), bands: List<Band> = [] }
+
+pub fn Band.admits(self, rating: Rating?) -> Bool {
+  rating is some(rated) and rated.is_at_least(@floor)
+}
+
+pub fn Schedule.threshold_for(self, rating: Rating?) -> Threshold {
+  // It's the threshold of the best band that the rating reaches, or else the base.
+  claim if not @bands.any(band => band.admits(rating)) { result == @base }
+  claim if @bands.any(band => band.admits(rating)) {
+    any best in @bands {
+      best.admits(rating) and result == best.threshold and every band in @bands {
+        if band.admits(rating) { best.floor.is_at_least(band.floor) }
+      }
+    }
+  }
+
+  reached = @bands.filter(band => band.admits(rating))
+  reached.min_by(band => Int(band.floor))?.threshold else @base
+}
