@@ -1,7 +1,7 @@
 // Values the assets that a party holds.
 import ./money { Amount, max_amount }
 
-type FourPlaces = Decimal(4)
+pub type FourPlaces = Decimal(4)
 pub type Percent = FourPlaces where 0 <= it <= 100
 
 const whole: Percent = 100

@@ -1,0 +1,115 @@
+// An agreement between two parties, and the transfers that it calls for.
+import ./collateral { Discounts, Holdings }
+import ./margin { Order, Terms, TransferTerms }
+import ./money { Amount, Exposure, Money, Rounding }
+import ./ratings { Rating, Schedule }
+
+pub type Side = a | b
+
+pub table Side.other(self) -> Side {
+  :a => :b
+  :b => :a
+}
+
+pub data Party {
+  name: Text,
+  rating: Rating? = none,
+  holds: Holdings = [],  // The other party handed these over.
+  independent_amount: Amount = 0,
+  threshold: Schedule = Schedule {},
+  may_give: Discounts = Map(),
+  minimum: Amount = 0,
+}
+
+pub data Agreement {
+  name: Text,
+  currency: Text,
+  exposure: Exposure,  // This is what b owes a today.
+  a: Party,
+  b: Party,
+  order: Order = :independent_amount_first,
+  delivery_rounding: Rounding = Rounding {},
+  return_rounding: Rounding = Rounding {},
+}
+
+pub type Kind = deliver | give_back
+pub data Transfer { kind: Kind, from: Side, amount: Money }
+
+pub fn Agreement.party(self, side: Side) -> read Party {
+  match side {
+    :a => @a
+    :b => @b
+  }
+}
+
+// Returns what the other party owes this one.
+pub fn Agreement.exposure_of(self, side: Side) -> Exposure {
+  match side {
+    :a => @exposure
+    :b => -@exposure
+  }
+}
+
+// Returns the terms of the leg on which this party is secured.
+pub fn Agreement.terms(self, holder_side: Side) -> Terms {
+  holder = @party(holder_side)
+  giver = @party(holder_side.other())
+  Terms {
+    order: @order,
+    threshold: giver.threshold.threshold_for(giver.rating),
+    independent_amount: giver.independent_amount - holder.independent_amount,
+    held: collateral.total_value(holder.holds, giver.may_give),
+    deliveries: TransferTerms { minimum: giver.minimum, rounding: @delivery_rounding },
+    returns: TransferTerms { minimum: holder.minimum, rounding: @return_rounding },
+  }
+}
+
+// Returns the transfer that's due on the leg on which this party is secured.
+pub fn Agreement.transfer(self, holder: Side) -> Transfer? {
+  spec unrounded = @terms(holder).shortfall(@exposure_of(holder))
+  spec moved = @terms(holder).movement(@exposure_of(holder))
+
+  // Nobody is asked for a transfer when the unrounded amount is below their own minimum.
+  claim if result is some(due) { max(unrounded, -unrounded) >= @party(due.from).minimum }
+
+  // Only the holder returns anything, and never more than its eligible holdings count for.
+  claim if result is some(due) and due.kind is :give_back {
+    due.from == holder
+      and due.amount
+        <= collateral.total_value(@party(holder).holds, @party(holder.other()).may_give)
+  }
+
+  // Whatever the leg's terms call for is asked of the right party.
+  claim match result {
+    some(Transfer { kind: :deliver, from, amount }) =>
+      from != holder and amount == moved and amount > 0
+    some(Transfer { kind: :give_back, amount, .. }) => amount == -moved and amount > 0
+    none => moved == 0
+  }
+
+  movement = @terms(holder).movement(@exposure_of(holder))
+  if movement > 0 {
+    return Transfer { kind: :deliver, from: holder.other(), amount: movement }
+  }
+
+  if movement < 0 {
+    return Transfer { kind: :give_back, from: holder, amount: -movement }
+  }
+
+  none
+}
+
+// Swapping the two parties and their terms reverses the direction without changing the amount.
+pub proof fn swapping_reverses_direction(original: Agreement, swapped: Agreement, holder: Side) {
+  require identical(swapped, Agreement {
+    ..original,
+    a: original.b,
+    b: original.a,
+    exposure: -original.exposure,
+  })
+
+  claim match original.transfer(holder) {
+    some(due) => swapped.transfer(holder.other()) == Transfer { ..due, from: due.from.other() }
+    none => swapped.transfer(holder.other()) is none
+  }
+}
