@@ -28,8 +28,8 @@ pub data Agreement {
   a: Party,
   b: Party,
   order: Order = :independent_amount_first,
-  delivery_rounding: Rounding = Rounding {},
-  return_rounding: Rounding = Rounding {},
+  delivery_rounding: Rounding = money.no_rounding,
+  return_rounding: Rounding = money.no_rounding,
 }
 
 pub type Kind = deliver | give_back

@@ -1,4 +1,5 @@
 // Values the assets that a party holds.
+import json { Json }
 import ./money { Amount, max_amount }
 
 pub type FourPlaces = Decimal(4)
@@ -9,7 +10,7 @@ const whole: Percent = 100
 // The discount on each kind of asset that's eligible. Any other kind is ineligible.
 pub type Discounts = Map<Text, Percent>
 
-pub data Holding { asset: Text, market_value: Amount }
+pub data Holding is Json { asset: Text, market_value: Amount }
 
 pub type Holdings = List<Holding>
   where it.sum(holding => i128(holding.market_value.units)) <= max_amount.units,

@@ -23,7 +23,7 @@ test "an unlimited threshold is never passed" {
 }
 
 test "the largest figures keep their cents" {
-  inputs = Inputs { ..sample, independent_amount: money.max_amount, rounding: Rounding {} }
+  inputs = Inputs { ..sample, independent_amount: money.max_amount, rounding: money.no_rounding }
   expect ask(inputs, [999_999_999_999_999.99]) == [1_999_999_999_998_549.99]
 }
 

@@ -4,11 +4,30 @@ import ./money { Amount, Balance, Exposure, Money, Rounding, max_amount }
 
 pub type Threshold = limited(Amount) | unlimited
 
+pub Threshold is Shown {
+  fn text(self) -> Text {
+    match self {
+      :limited(limit) => limit.text()
+      :unlimited => "unlimited"
+    }
+  }
+}
+
+pub Threshold is FromText {
+  is_number = true
+  misfit = `must be "unlimited", or an amount from 0 to 1000000000000000.00`
+
+  fn read(text: Str) -> Threshold? {
+    if text == "unlimited" { return :unlimited }
+    :limited(try Amount.of(try Money.read(text)))
+  }
+}
+
 // With the threshold first, an independent amount is owed even while the exposure is under it.
 pub type Order = independent_amount_first | threshold_first
 
 // The minimum is that of the party who would make the transfer.
-pub data TransferTerms { minimum: Amount = 0, rounding: Rounding = Rounding {} }
+pub data TransferTerms { minimum: Amount = 0, rounding: Rounding = money.no_rounding }
 
 pub data Terms {
   order: Order,

@@ -1,4 +1,5 @@
 // Exact amounts of money, and the ways in which an agreement can round them.
+import json { Json }
 
 pub type Money = Decimal(2)
 
@@ -17,8 +18,9 @@ pub type Balance = Money where -max_amount * 4 <= it <= max_amount * 4
 pub type Direction = up | down | nearest
 pub type Multiple = Money where cent <= it <= max_amount
 
-// The default leaves every amount as it is.
-pub data Rounding { direction: Direction = :nearest, multiple: Multiple = cent }
+pub data Rounding is Json { direction: Direction, multiple: Multiple }
+
+pub const no_rounding = Rounding { direction: :nearest, multiple: cent }
 
 // To the nearest multiple, a half goes up.
 pub fn Rounding.apply(self, amount: Money) -> Money {

@@ -7,6 +7,4 @@ expect to_hundreds(:up) == [0, 100, 100, 100, 100, 200]
 expect to_hundreds(:down) == [0, 0, 0, 0, 100, 100]
 expect to_hundreds(:nearest) == [0, 0, 0, 100, 100, 100]
 
-test "the default rounding changes nothing" (amount: Amount) {
-  expect Rounding {}.apply(amount) == amount
-}
+test "no_rounding changes nothing" (amount: Amount) { expect no_rounding.apply(amount) == amount }

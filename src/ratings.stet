@@ -27,6 +27,16 @@ pub table Rating | symbol: Str {
   d              | "D"
 }
 
+pub Rating is Shown {
+  fn text(self) -> Text { @symbol }
+}
+
+pub Rating is FromText {
+  misfit = "must be a rating from AAA to D, such as BBB+"
+
+  fn read(text: Str) -> Rating? { Rating.all.first_where(rating => rating.symbol == text) }
+}
+
 pub fn Rating.is_at_least(self, floor: Rating) -> Bool { Int(self) <= Int(floor) }
 
 // A band runs from its floor up to the next band. An unrated party is in none of them.

@@ -1,0 +1,109 @@
+import ./collateral { Holding }
+
+const independent_step = `{"step": "independent_amount", "a": 1, "b": 2}`
+
+const threshold_step = `{"step": "threshold", "a": {"base": "unlimited"},`
+  + ` "b": {"base": 3, "by_rating": {"A-": 4.50}}}`
+
+const collateral_step = `{"step": "collateral", "a": {"cash": 0}, "b": {"bond": 2.5}}`
+const minimum_step = `{"step": "minimum", "a": 5, "b": 6}`
+
+const rounding_step = `{"step": "rounding", "deliveries": {"direction": "up", "multiple": 7},`
+  + ` "returns": {"direction": "down", "multiple": 8}}`
+
+fn entry_with(steps: [Str]) -> Text {
+  `{"name": "x", "currency": "EUR", "exposure": -9.99,`
+    + ` "a": {"name": "Alder", "holds": [{"asset": "bond", "market_value": 10}]},`
+    + ` "b": {"name": "Birch", "rating": "BBB+"}, "steps": [`
+    + "{steps.join(", ")}]}"
+}
+
+fn book_with(steps: [Str]) -> Text { "[{entry_with(steps)}]" }
+
+fn full_book() -> Text {
+  book_with([independent_step, threshold_step, collateral_step, minimum_step, rounding_step])
+}
+
+// Returns why a book is refused.
+fn refusal(source: Str) -> Text {
+  _ = parse(source) catch e { return "{e.place}: {e.reason}" }
+  "it was accepted"
+}
+
+test "each term goes to its own party" {
+  [read_back] = parse(full_book()) else panic("there's one agreement")
+  expect read_back == Agreement {
+    name: "x",
+    currency: "EUR",
+    exposure: -9.99,
+    a: Party {
+      name: "Alder",
+      holds: [Holding { asset: "bond", market_value: 10 }],
+      independent_amount: 1,
+      threshold: Schedule { base: :unlimited },
+      may_give: Map.of_pairs([("cash", 0)]),
+      minimum: 5,
+    },
+    b: Party {
+      name: "Birch",
+      rating: :bbb_plus,
+      independent_amount: 2,
+      threshold: Schedule {
+        base: :limited(3),
+        bands: [Band { floor: :a_minus, threshold: :limited(4.50) }],
+      },
+      may_give: Map.of_pairs([("bond", 2.5)]),
+      minimum: 6,
+    },
+    order: :independent_amount_first,
+    delivery_rounding: Rounding { direction: :up, multiple: 7 },
+    return_rounding: Rounding { direction: :down, multiple: 8 },
+  }
+}
+
+test "the threshold may be declared ahead of the independent amount" {
+  source = book_with([threshold_step, independent_step, collateral_step])
+  expect parse(source)[0].order == :threshold_first
+}
+
+test "steps that are out of order, repeated or missing are refused" {
+  expect refusal(book_with([collateral_step, rounding_step, minimum_step]))
+    == "x: the minimum step has to come before the rounding step"
+  expect refusal(book_with([collateral_step, threshold_step]))
+    == "x: the threshold step has to come before the collateral step"
+  expect refusal(book_with([collateral_step, minimum_step, minimum_step]))
+    == "x: the minimum step is declared twice"
+  expect refusal(book_with([])) == "x: it needs a collateral step"
+}
+
+test "two agreements can't share a name" {
+  entry = entry_with([collateral_step])
+  expect refusal("[{entry}, {entry}]") == "x: another agreement has the same name"
+}
+
+test "a term that's out of range, inexact or misspelled is refused, and the message says where" {
+  (good, bad, place) = each(
+    (`-9.99`, `-9.999`, "[0].exposure"),
+    (`-9.99`, `1000000000000000.01`, "[0].exposure"),
+    (`"market_value": 10`, `"market_value": -1`, "[0].a.holds[0].market_value"),
+    (`"BBB+"`, `"Baa1"`, "[0].b.rating"),
+    (`"rating"`, `"ratings"`, "[0].b.ratings"),
+    (`"base": 3`, `"base": -3`, "[0].steps[1].b.base"),
+    (`4.50`, `4.505`, "[0].steps[1].b.by_rating"),
+    (`"A-": 4.50`, `"A-": 4.50, "A-": 1`, "[0].steps[1].b.by_rating"),
+    (`2.5`, `100.5`, "[0].steps[2].b.bond"),
+    (`"a": 5, `, "", "[0].steps[3].a"),
+    (`"minimum"`, `"minimal"`, "[0].steps[3]"),
+    (`"multiple": 7`, `"multiple": 0`, "[0].steps[4].deliveries.multiple"),
+    (`"direction": "down", `, "", "[0].steps[4].returns.direction"),
+  )
+
+  expect refusal(full_book().replace(good, bad)).starts_with(place)
+}
+
+test "a damaged book never causes a panic" (position: u16, new_byte: u8?) {
+  var source = full_book().into_bytes()
+  at = Int(position) % source.size
+  if new_byte is some(byte) { source[at] = byte } else { source.truncate(at) }
+  _ = parse(source) catch _ { return }
+}
