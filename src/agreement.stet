@@ -32,7 +32,11 @@ pub data Agreement {
   return_rounding: Rounding = money.no_rounding,
 }
 
-pub type Kind = deliver | give_back
+pub table Kind | verb: Str {
+  deliver      | "delivers"
+  give_back    | "returns"
+}
+
 pub data Transfer { kind: Kind, from: Side, amount: Money }
 
 pub fn Agreement.party(self, side: Side) -> read Party {

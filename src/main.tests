@@ -1,0 +1,72 @@
+// These tests run the real main on a simulated machine.
+import server/scenarios { CommandResult, run_command, write_file }
+
+const sample: [u8] = embed "../examples/book.json"
+
+fn with_book(scene: fn()) {
+  scenarios.run(main, autostart: false, () => {
+    write_file("book.json", sample)
+    scene()
+  })
+}
+
+fn write_changed_book(before: Str, after: Str) {
+  write_file("book.json", sample.replace(before, after))
+}
+
+fn refused(message: Str) -> CommandResult {
+  CommandResult { exit_code: 2, stderr: "collateral: {message}\n" }
+}
+
+test "call prints what's due under each agreement" with scenarios {
+  with_book(() => {
+    expect run_command("call book.json") == CommandResult {
+      stdout: """
+        birch: no transfer
+        cedar: Cedar Fund delivers EUR 500,000.00 to Alder Bank
+        damson: Alder Bank returns GBP 291,000.00 to Damson Securities
+        damson: Alder Bank delivers GBP 1,250,000.00 to Damson Securities
+
+        """,
+    }
+  })
+}
+
+test "one agreement can be tried at another exposure" with scenarios {
+  with_book(() => {
+    expect run_command("call book.json --agreement birch --exposure 8153999.99").stdout
+      == "birch: no transfer\n"
+    expect run_command("call book.json --agreement birch --exposure 8154000").stdout
+      == "birch: Birch Capital delivers USD 250,000.00 to Alder Bank\n"
+    expect run_command("call book.json --agreement birch --exposure -5").stdout
+      == "birch: Alder Bank returns USD 2,900,000.00 to Birch Capital\n"
+  })
+}
+
+test "a wrong command line is refused" with scenarios {
+  with_book(() => {
+    expect run_command("call none.json") == refused(`"none.json": no such file or folder`)
+    expect run_command("call book.json --agreement elm")
+      == refused("book.json: no agreement is named elm")
+    expect run_command("call book.json --exposure 5").exit_code == 2
+    expect run_command("call book.json --agreement birch --exposure 0.001").exit_code == 2
+    expect run_command("call book.json --agreement birch --exposure 2000000000000000").exit_code
+      == 2
+  })
+}
+
+test "nothing is printed from a book with a mistake in it" with scenarios {
+  with_book(() => {
+    write_changed_book(`"gilt": 3`, `"gilt": 103`)
+    expect run_command("call book.json")
+      == refused(`book.json: "[2].steps[0].a.gilt": must be 0 to 100`)
+  })
+}
+
+test "a name can't forge a line of output" with scenarios {
+  with_book(() => {
+    write_changed_book("Cedar Fund", `Cedar\nFund`)
+    expect run_command("call book.json --agreement cedar").stdout
+      == "cedar: Cedar\u{fffd}Fund delivers EUR 500,000.00 to Alder Bank\n"
+  })
+}
