@@ -8,7 +8,8 @@ import ./report
 
 // Works out the collateral that's owed under each agreement in a book.
 type Command =
-  | call(book: cli.File, Selection)  // print the transfers that are due
+  | call(book: cli.File, Selection)     // print the transfers that are due
+  | explain(book: cli.File, Selection)  // print them with their working
 
 data Selection {
   agreement: Text?,     // use only this agreement
@@ -52,6 +53,9 @@ fn run(command: Command) -> u8 {
   match command {
     :call(file, selection) => for agreement in load(file, selection) {
       print(report.calls(agreement))
+    }
+    :explain(file, selection) => for agreement in load(file, selection) {
+      print(report.calls(agreement) + report.explanation(agreement))
     }
   }
 

@@ -70,3 +70,35 @@ test "a name can't forge a line of output" with scenarios {
       == "cedar: Cedar\u{fffd}Fund delivers EUR 500,000.00 to Alder Bank\n"
   })
 }
+
+test "explain shows the rating, each holding and each step" with scenarios {
+  with_book(() => {
+    expect run_command("explain book.json --agreement birch --exposure 6000000").stdout == """
+      birch: Alder Bank returns USD 1,900,000.00 to Birch Capital
+
+        Collateral for Alder Bank
+          Rating of Birch Capital                                       A
+          Holds cash worth 944,000.00, less 0%                 944,000.00
+          Holds treasury worth 2,000,000.00, less 2%         1,960,000.00
+          Holds equity worth 500,000.00, ineligible                  0.00
+          Exposure                                           6,000,000.00
+          Less the threshold, stopping at zero               5,000,000.00
+          Collateral required                                1,000,000.00
+          Less the value held                                2,904,000.00
+          Unrounded amount                                  -1,904,000.00
+          Minimum, which is met                                100,000.00
+          Rounded down to a multiple of 10,000.00            1,900,000.00
+          Result                                      return 1,900,000.00
+
+        Collateral for Birch Capital
+          Exposure                              -6,000,000.00
+          Less the threshold, stopping at zero      unlimited
+          Collateral required                            0.00
+          Less the value held                            0.00
+          Unrounded amount                               0.00
+          Result                                      nothing
+
+
+      """
+  })
+}

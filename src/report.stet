@@ -1,12 +1,19 @@
 // Puts each agreement's transfers into words.
 import printf
+import unicode
 import ./agreement { Agreement, Side, Transfer }
-import ./money { Money }
-
-fn figure(amount: Money) -> Text { amount.text().with_commas() }
+import ./working { Line, figure }
 
 // Names come from the book, so they're kept from moving the cursor or starting a line.
 fn add_line(edit out: Text, line: Str) { out.add("{printf.replace_control_chars(line)}\n") }
+
+fn add_table(edit out: Text, indent: Str, rows: [List<Text>], alignments: [unicode.Align]) {
+  for row in unicode.format_table(rows, alignments).lines() { out.add("{indent}{row}\n") }
+}
+
+fn add_working(edit out: Text, indent: Str, lines: [Line]) {
+  add_table(edit out, indent, lines.map(line => [line.label, line.value]), [:left, :right])
+}
 
 fn sentence(agreement: Agreement, transfer: Transfer) -> Text {
   from = agreement.party(transfer.from).name
@@ -24,4 +31,19 @@ pub fn calls(agreement: Agreement) -> Text {
 
   if transfers.is_empty() { add_line(edit out, "{agreement.name}: no transfer") }
   out
+}
+
+// Returns the working for both legs, to follow an agreement's calls.
+pub fn explanation(agreement: Agreement) -> Text {
+  var out = ""
+  for holder in Side.all {
+    out.add("\n")
+    add_line(edit out, "  Collateral for {agreement.party(holder).name}")
+    lines = working.rating(agreement.party(holder.other()))
+      + working.holdings(agreement, holder)
+      + working.agreed(agreement.terms(holder), agreement.exposure_of(holder))
+    add_working(edit out, "    ", lines)
+  }
+
+  out + "\n"
 }

@@ -1,0 +1,95 @@
+// Sets out a calculation a line at a time, so that a person can check it.
+import ./agreement { Agreement, Party, Side }
+import ./margin { Terms, Threshold }
+import ./money { Amount, Exposure, Money, Rounding }
+
+pub data Line { label: Text, value: Text }
+
+pub fn figure(amount: Money) -> Text { amount.text().with_commas() }
+
+pub fn threshold_text(threshold: Threshold) -> Text {
+  if threshold is :limited(limit) { figure(limit) } else { "unlimited" }
+}
+
+// Puts a delivery, or a return if it's negative, into words.
+pub fn movement_text(movement: Money) -> Text {
+  if movement == 0 { return "nothing" }
+  if movement > 0 { "deliver {figure(movement)}" } else { "return {figure(-movement)}" }
+}
+
+fn line(label: Str, amount: Money) -> Line { Line { label, value: figure(amount) } }
+
+// Returns the giver's rating, if its threshold depends on that.
+pub fn rating(giver: Party) -> List<Line> {
+  if giver.threshold.bands.is_empty() { return [] }
+  [Line { label: "Rating of {giver.name}", value: giver.rating?.symbol else "unrated" }]
+}
+
+// Returns what each of a party's holdings counts for.
+pub fn holdings(agreement: Agreement, holder: Side) -> List<Line> {
+  discounts = agreement.party(holder.other()).may_give
+  agreement.party(holder).holds.map(holding => {
+    treatment = match discounts.get(holding.asset) {
+      some(discount) => "less {discount.text().without_trailing_zeros()}%"
+      none => "ineligible"
+    }
+
+    line(
+      "Holds {holding.asset} worth {figure(holding.market_value)}, {treatment}",
+      holding.value(discounts),
+    )
+  })
+}
+
+// Returns the steps from an exposure to the unrounded amount.
+fn unrounded(terms: Terms, exposure: Exposure) -> List<Line> {
+  var lines: List<Line> = [
+    line("Exposure", exposure),
+    Line { label: "Less the threshold, stopping at zero", value: threshold_text(terms.threshold) },
+  ]
+
+  if terms.independent_amount != 0 {
+    at = if terms.order is :threshold_first { 2 } else { 1 }
+    lines.insert(at, line("Plus the net independent amount", terms.independent_amount))
+  }
+
+  lines + [
+    line("Collateral required", terms.required(exposure)),
+    line("Less the value held", terms.held),
+    line("Unrounded amount", terms.shortfall(exposure)),
+  ]
+}
+
+fn minimum_line(minimum: Amount, size: Money) -> Line {
+  line(if size >= minimum { "Minimum, which is met" } else { "Minimum, which isn't met" }, minimum)
+}
+
+fn rounding_lines(rounding: Rounding, size: Money) -> List<Line> {
+  if rounding.multiple == money.cent { return [] }
+  way = match rounding.direction {
+    :up => "up to a"
+    :down => "down to a"
+    :nearest => "to the nearest"
+  }
+
+  [line("Rounded {way} multiple of {figure(rounding.multiple)}", rounding.apply(size))]
+}
+
+fn result_line(movement: Money) -> Line { Line { label: "Result", value: movement_text(movement) } }
+
+// Returns the agreement's own steps.
+pub fn agreed(terms: Terms, exposure: Exposure) -> List<Line> {
+  var lines = unrounded(terms, exposure)
+  shortfall = terms.shortfall(exposure)
+  size = shortfall.abs()
+  transfer = if shortfall > 0 { terms.deliveries } else { terms.returns }
+  if size > 0 { lines.push(minimum_line(transfer.minimum, size)) }
+  if size > 0 and size >= transfer.minimum {
+    lines += rounding_lines(transfer.rounding, size)
+    if shortfall < 0 and transfer.rounding.apply(size) > terms.held {
+      lines.push(line("Limited to the value held", terms.held))
+    }
+  }
+
+  lines + [result_line(terms.movement(exposure))]
+}
