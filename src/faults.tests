@@ -1,0 +1,48 @@
+import ./margin { TransferTerms }
+import ./money { Rounding }
+import ./small { SmallTerms }
+
+const sample = Terms {
+  order: :independent_amount_first,
+  threshold: :limited(1000),
+  independent_amount: 0,
+  held: 450,
+  deliveries: TransferTerms { minimum: 250, rounding: Rounding { direction: :up, multiple: 100 } },
+  returns: TransferTerms { minimum: 120, rounding: Rounding { direction: :down, multiple: 50 } },
+}
+
+// Asks the real Python function, and explains its answer.
+fn causes_at(terms: Terms, exposure: Exposure) -> List<Fault>? {
+  causes(terms, exposure, legacy.ask(legacy_inputs(terms), [exposure])[0])
+}
+
+test "each dispute is put down to the faults that it needs, and no others" {
+  expect causes_at(sample, 1700) == []
+  expect causes_at(sample, 1699.99) == [:rounds_first]
+  expect causes_at(sample, 1300) == [:delivery_minimum]
+  expect causes_at(sample, 1140) == [:delivery_rounding]
+  expect causes_at(sample, 0) == [:delivery_rounding, :returns_too_much]
+  expect causes_at(Terms { ..sample, order: :threshold_first, independent_amount: 800 }, 0)
+      is some(found)
+    and found.has(:threshold_last)
+}
+
+test "an answer that the old function isn't known to give has no explanation" {
+  expect causes(sample, 1699.99, 400) is none
+
+  // Dropping the cap alone would give this, but the old function has the other faults too.
+  expect causes(Terms { ..sample, held: 440, returns: rounding_up_to_fifty }, 0, -450) is none
+}
+
+const rounding_up_to_fifty = TransferTerms { rounding: Rounding { direction: :up, multiple: 50 } }
+
+test "the known faults account for all that the Python function does" (drawn: SmallTerms) {
+  terms = drawn.terms()
+  exposures = small.exposures()
+  expect legacy.ask(legacy_inputs(terms), exposures)
+    == exposures.map(exposure => replay(terms, exposure, Fault.all))
+}
+
+test "they account for it at any size" (terms: Terms, exposure: Exposure) {
+  expect causes_at(terms, exposure) is not none
+}
