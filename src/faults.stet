@@ -63,3 +63,10 @@ pub fn causes(terms: Terms, exposure: Exposure, old_answer: Balance) -> List<Fau
   if replay(terms, exposure, Fault.all) != old_answer { return none }
   combinations.first_where(faults => replay(terms, exposure, faults) == old_answer)
 }
+
+// The probe relies on this to search, and to tell what happens between two exposures.
+pub proof fn faults_keep_answers_in_order(terms: Terms, low: Exposure, high: Exposure) {
+  require low <= high
+
+  claim replay(terms, low, Fault.all) <= replay(terms, high, Fault.all)
+}
