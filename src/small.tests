@@ -1,4 +1,5 @@
 // Terms of a few cents, so that generated ones overlap and every exposure can be tried.
+import random
 import ./margin { Order, Terms, TransferTerms }
 import ./money { Direction, Exposure, Money, Rounding }
 
@@ -40,4 +41,25 @@ pub fn exposures() -> List<Exposure> {
   var all = List<Exposure>()
   for cents in -60..=220 { all.push(Money.units(cents)) }
   all
+}
+
+fn random_transfer(edit rng: random.Rng) -> SmallTransfer {
+  SmallTransfer {
+    minimum: rng.below(41),
+    direction: Direction.all[rng.below(3)],
+    multiple: 1 + rng.below(15),
+  }
+}
+
+// Generated values lean toward the ends of their ranges, and these are spread evenly.
+pub fn random_terms(edit rng: random.Rng) -> Terms {
+  SmallTerms {
+    order: Order.all[rng.below(2)],
+    threshold: rng.below(41),
+    giver_amount: rng.below(41),
+    holder_amount: rng.below(41),
+    held: rng.below(41),
+    deliveries: random_transfer(edit rng),
+    returns: random_transfer(edit rng),
+  }.terms()
 }

@@ -1,0 +1,119 @@
+import random
+import ./legacy { Legacy }
+import ./margin { TransferTerms }
+import ./money { Money, Rounding }
+import ./small { SmallTerms }
+
+const round_up = TransferTerms {
+  minimum: 250,
+  rounding: Rounding { direction: :up, multiple: 100 },
+}
+
+const sample = Terms {
+  order: :independent_amount_first,
+  threshold: :limited(1000),
+  independent_amount: 0,
+  held: 0,
+  deliveries: round_up,
+  returns: round_up,
+}
+
+fn Dispute.covers(self, exposure: Exposure) -> Bool {
+  @first.exposure <= exposure <= @last.exposure
+}
+
+fn ranges(terms: Terms) -> List<(Money, Money)> {
+  disputes(around_boundaries(terms)).map(dispute => (dispute.first.exposure, dispute.last.exposure))
+}
+
+test "rounding up before the minimum calls too early" {
+  expect ranges(sample) == [(1200.01, 1249.99)]
+}
+
+test "rounding down before the minimum calls too late" {
+  var terms = sample
+  terms.deliveries.rounding.direction = :down
+  expect ranges(terms) == [(1250, 1299.99)]
+}
+
+test "a minimum that rounding can't cross is never disputed" {
+  var terms = sample
+  terms.deliveries = TransferTerms {
+    minimum: 200,
+    rounding: Rounding { direction: :down, multiple: 100 },
+  }
+
+  expect ranges(terms) == []
+}
+
+test "a range is reported whole, though its amounts vary" {
+  terms = Terms {
+    ..sample,
+    held: 5000,
+    deliveries: TransferTerms { minimum: 250 },
+    returns: TransferTerms { minimum: 100 },
+  }
+
+  expect ranges(terms) == [(5750.01, 5900)]
+}
+
+test "nothing is inferred between answers that the known faults don't explain" {
+  Legacy.margin_calls.answer_next(:ok([7, 7, 7]))
+  found = disputes(compare(sample, [0, 0.01, 500]))
+  expect found.map(dispute => dispute.last.exposure) == [0.01, 500]
+  expect found.all(dispute => dispute.causes is none)
+}
+
+// This asks the real Python function about every cent.
+fn check_against_every_exposure(terms: Terms) {
+  found = disputes(around_boundaries(terms))
+  exposures = small.exposures()
+  answers = legacy.ask(faults.legacy_inputs(terms), exposures)
+  for at, exposure in exposures {
+    is_listed = found.any(dispute => dispute.covers(exposure))
+    if answers[at] == terms.movement(exposure) {
+      expect not is_listed
+    } else if terms.returns.rounding == terms.deliveries.rounding {
+      expect is_listed
+    } else {
+      expect is_listed or may_repeat(found)
+    }
+  }
+}
+
+fn may_repeat(found: [Dispute]) -> Bool {
+  found.any(dispute => dispute.causes is some(causes) and causes.has(:delivery_rounding))
+}
+
+test "only real disputes are listed, and none is missed unless it repeats" (drawn: SmallTerms) {
+  check_against_every_exposure(drawn.terms())
+}
+
+test "with one rounding for both, every dispute is listed" (drawn: SmallTerms) {
+  var terms = drawn.terms()
+  terms.returns.rounding = terms.deliveries.rounding
+  check_against_every_exposure(terms)
+}
+
+test "both hold for evenly spread terms" {
+  set_time_limit(120s)
+  var rng = random.new(1)
+  for _ in 0..500 {
+    var terms = small.random_terms(edit rng)
+    check_against_every_exposure(terms)
+    terms.returns.rounding = terms.deliveries.rounding
+    check_against_every_exposure(terms)
+  }
+}
+
+test "no exposure is left out where the causes change between two probes" {
+  rounding = Rounding { direction: :up, multiple: 0.06 }
+  check_against_every_exposure(Terms {
+    order: :threshold_first,
+    threshold: :limited(0.28),
+    independent_amount: 0.18,
+    held: 0.30,
+    deliveries: TransferTerms { minimum: 0.04, rounding },
+    returns: TransferTerms { minimum: 0.20, rounding },
+  })
+}
