@@ -2,7 +2,9 @@
 import cli
 import io
 import ./agreement { Agreement }
+import ./audit
 import ./book
+import ./findings
 import ./money { Exposure }
 import ./report
 
@@ -10,6 +12,7 @@ import ./report
 type Command =
   | call(book: cli.File, Selection)     // print the transfers that are due
   | explain(book: cli.File, Selection)  // print them with their working
+  | probe(book: cli.File, Selection)    // find the exposures that the old function gets wrong
 
 data Selection {
   agreement: Text?,     // use only this agreement
@@ -22,6 +25,7 @@ Selection is cli.Cli {
   agreement as "--agreement NAME", exposure as "--exposure AMOUNT"
 }
 
+const disputed: u8 = 1
 const bad_input: u8 = 2
 const incomplete: u8 = 3
 
@@ -49,6 +53,21 @@ fn print(text: Str) {
   }
 }
 
+// Returns true if anything is disputed.
+fn probe_all(agreements: [Agreement]) -> Bool {
+  var is_disputed = false
+  for agreement in agreements {
+    cases = audit.cases(agreement) catch e {
+      fail Failure { code: incomplete, message: "{agreement.name}: {e.message}" }
+    }
+
+    print(findings.describe(agreement, cases))
+    if cases.any(case => case.is_disputed()) { is_disputed = true }
+  }
+
+  is_disputed
+}
+
 fn run(command: Command) -> u8 {
   match command {
     :call(file, selection) => for agreement in load(file, selection) {
@@ -57,6 +76,7 @@ fn run(command: Command) -> u8 {
     :explain(file, selection) => for agreement in load(file, selection) {
       print(report.calls(agreement) + report.explanation(agreement))
     }
+    :probe(file, selection) => if probe_all(load(file, selection)) { return disputed }
   }
 
   0

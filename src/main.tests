@@ -102,3 +102,29 @@ test "explain shows the rating, each holding and each step" with scenarios {
       """
   })
 }
+
+test "probe exits with 0 if nothing is disputed" with scenarios {
+  with_book(() => {
+    expect run_command("probe book.json --agreement damson")
+      == CommandResult { stdout: "damson (GBP): no dispute in 32 probes\n\n" }
+  })
+}
+
+test "probe lists the disputes at each rating, and exits with 1" with scenarios {
+  with_book(() => {
+    result = run_command("probe book.json")
+    expect result.exit_code == 1 and result.stderr == ""
+
+    lines = result.stdout.lines().map(line => line.words().list().join(" "))
+    expect lines.has(
+      each(
+        "Collateral for Alder Bank, threshold 5,000,000.00 with Birch Capital rated AAA to A- (as today)",
+        "8,144,000.01 to 8,153,999.99 nothing deliver 250,000.00 rounded before the minimum",
+        "Collateral for Alder Bank, threshold 0.00 with Birch Capital rated BBB+ or worse, or unrated",
+        "3,144,000.01 to 3,153,999.99 nothing deliver 250,000.00 rounded before the minimum",
+        "Rounding disputes can recur at every multiple. These are the ones near a boundary.",
+        "up to 999,999.99 deliver 500,000.00 nothing .. deliver 499,999.99 threshold after the independent amount",
+      )
+    )
+  })
+}

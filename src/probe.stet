@@ -79,3 +79,8 @@ pub fn disputes(probes: [Probe]) -> List<Dispute> {
 pub fn around_boundaries(terms: Terms) -> List<Probe> {
   compare(terms, boundaries.probe_points(terms))
 }
+
+// Returns true if there may be more disputes like these, at multiples that weren't probed.
+pub fn may_repeat(found: [Dispute]) -> Bool {
+  found.any(dispute => dispute.causes is some(causes) and causes.has(:delivery_rounding))
+}

@@ -81,10 +81,6 @@ fn check_against_every_exposure(terms: Terms) {
   }
 }
 
-fn may_repeat(found: [Dispute]) -> Bool {
-  found.any(dispute => dispute.causes is some(causes) and causes.has(:delivery_rounding))
-}
-
 test "only real disputes are listed, and none is missed unless it repeats" (drawn: SmallTerms) {
   check_against_every_exposure(drawn.terms())
 }

@@ -5,9 +5,9 @@ import ./agreement { Agreement, Side, Transfer }
 import ./working { Line, figure }
 
 // Names come from the book, so they're kept from moving the cursor or starting a line.
-fn add_line(edit out: Text, line: Str) { out.add("{printf.replace_control_chars(line)}\n") }
+pub fn add_line(edit out: Text, line: Str) { out.add("{printf.replace_control_chars(line)}\n") }
 
-fn add_table(edit out: Text, indent: Str, rows: [List<Text>], alignments: [unicode.Align]) {
+pub fn add_table(edit out: Text, indent: Str, rows: [List<Text>], alignments: [unicode.Align]) {
   for row in unicode.format_table(rows, alignments).lines() { out.add("{indent}{row}\n") }
 }
 

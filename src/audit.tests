@@ -1,0 +1,44 @@
+import ./agreement { Party }
+import ./margin { Threshold }
+import ./money { Rounding }
+import ./ratings { Band, Schedule }
+
+const sample = Agreement {
+  name: "sample",
+  currency: "USD",
+  exposure: 1249.99,
+  a: Party { name: "Alder" },
+  b: Party {
+    name: "Birch",
+    rating: :a_minus,
+    threshold: Schedule {
+      bands: [
+        Band { floor: :a_minus, threshold: :limited(1000) },
+        Band { floor: :aaa, threshold: :unlimited },
+      ],
+    },
+    minimum: 250,
+  },
+  delivery_rounding: Rounding { direction: :up, multiple: 100 },
+}
+
+test "every rating of each giver is in one case, with its own threshold" {
+  expected: List<(Side, Int, Threshold)> = [
+    (:a, 1, :unlimited),
+    (:a, 6, :limited(1000)),
+    (:a, 16, :limited(0)),
+    (:b, 23, :limited(0)),
+  ]
+
+  expect cases(sample).map(case => (case.holder, case.ratings.size, case.terms.threshold))
+    == expected
+  expect cases(sample).map(case => case.is_disputed()) == [false, true, true, false]
+}
+
+test "today's exposure is probed at today's rating, from each side" {
+  today = cases(sample).filter_map(case => case.today)
+  expect today.size == 2
+  expect today[0]
+    == Probe { exposure: 1249.99, agreed: 0, old_answer: 300, causes: [:rounds_first] }
+  expect today[1] == Probe { exposure: -1249.99, agreed: 0, old_answer: 0, causes: [] }
+}
