@@ -1,4 +1,6 @@
 import ./agreement { Party }
+import ./collateral
+import ./legacy { Legacy }
 import ./margin { Threshold }
 import ./money { Rounding }
 import ./ratings { Band, Schedule }
@@ -41,4 +43,30 @@ test "today's exposure is probed at today's rating, from each side" {
   expect today[0]
     == Probe { exposure: 1249.99, agreed: 0, old_answer: 300, causes: [:rounds_first] }
   expect today[1] == Probe { exposure: -1249.99, agreed: 0, old_answer: 0, causes: [] }
+}
+
+fn summary(example: Example) -> Text {
+  "{example.is_today} {example.probe.exposure} {example.probe.causes else []}"
+}
+
+test "today's dispute is the example of its own fault" {
+  expect examples(cases(sample)).map(example => summary(example)) == ["true 1249.99 [rounds_first]"]
+}
+
+test "each fault gets its simplest example, at today's rating, with the most at stake" {
+  var agreement = Agreement { ..sample, exposure: 1400 }
+  agreement.a.holds = [collateral.Holding { asset: "cash", market_value: 400 }]
+  agreement.b.may_give["cash"] = 0
+  expect examples(cases(agreement)).map(example => summary(example)) == [
+    "false 1600.01 [rounds_first]",
+    "false 1200.00 [delivery_minimum]",
+    "false 1099.99 [delivery_rounding]",
+  ]
+}
+
+test "an answer that no known fault explains is set out too" {
+  Legacy.margin_calls.answer_next(:ok([7]))
+  terms = sample.terms(:a)
+  case = Case { holder: :a, ratings: [none], terms, probes: probe.compare(terms, [0]), today: none }
+  expect examples([case]).map(example => example.probe.old_answer) == [7]
 }

@@ -1,11 +1,11 @@
 // Puts what the probes found into words.
 import ./agreement { Agreement }
-import ./audit { Case }
+import ./audit { Case, Example }
 import ./faults { Fault }
 import ./money { Money, max_amount }
 import ./probe { Dispute }
 import ./ratings { Rating }
-import ./report { add_line, add_table }
+import ./report { add_line, add_table, add_working }
 import ./working { figure, movement_text, threshold_text }
 
 // Describes a run of ratings. Returns none if it has them all.
@@ -18,11 +18,15 @@ fn ratings_text(band: [Rating?]) -> Text? {
   if best == worst { "rated {best}" } else { "rated {best} to {worst}" }
 }
 
-fn threshold_sentence(agreement: Agreement, case: Case) -> Text {
-  giver = agreement.party(case.holder.other()).name
-  threshold = "threshold {threshold_text(case.terms.threshold)}"
-  band = ratings_text(case.ratings) else return threshold
-  "{threshold} with {giver} {band}{if case.today is none { "" } else { " (as today)" }}"
+fn heading(agreement: Agreement, case: Case) -> Text {
+  holder = agreement.party(case.holder).name
+  var text = "Collateral for {holder}, threshold {threshold_text(case.terms.threshold)}"
+  if ratings_text(case.ratings) is some(band) {
+    text.add(" with {agreement.party(case.holder.other()).name} {band}")
+    if case.today is not none { text.add(" (as today)") }
+  }
+
+  text
 }
 
 fn exposures_text(dispute: Dispute) -> Text {
@@ -50,9 +54,8 @@ fn add_disputes(edit out: Text, agreement: Agreement, case: Case) {
   disputes = probe.disputes(case.probes)
   if disputes.is_empty() { return }
 
-  holder = agreement.party(case.holder).name
   out.add("\n")
-  add_line(edit out, "  Collateral for {holder}, {threshold_sentence(agreement, case)}")
+  add_line(edit out, "  {heading(agreement, case)}")
   var rows: List<List<Text>> = [["Exposure", "Agreement", "Old function", "Why"]]
   for dispute in disputes {
     rows.push([
@@ -71,6 +74,18 @@ fn add_disputes(edit out: Text, agreement: Agreement, case: Case) {
   }
 }
 
+fn add_example(edit out: Text, agreement: Agreement, example: Example) {
+  title = if example.is_today { "Today's call" } else { "Example" }
+  terms = example.case.terms
+  out.add("\n  {title}, disputed by {figure(example.probe.difference())}: ")
+  add_line(edit out, causes_text(example.probe.causes))
+  add_line(edit out, "  {heading(agreement, example.case)}")
+  out.add("    The agreement\n")
+  add_working(edit out, "      ", working.agreed(terms, example.probe.exposure))
+  out.add("    The old function\n")
+  add_working(edit out, "      ", working.old_function(terms, example.probe))
+}
+
 pub fn describe(agreement: Agreement, cases: [Case]) -> Text {
   probes = cases.flat_map(case => case.probes) + cases.filter_map(case => case.today)
   disputed = probes.count(each_probe => each_probe.is_disputed())
@@ -79,5 +94,6 @@ pub fn describe(agreement: Agreement, cases: [Case]) -> Text {
   var out = ""
   add_line(edit out, "{agreement.name} ({agreement.currency}): {verdict} {probes.size} probes")
   for case in cases { add_disputes(edit out, agreement, case) }
+  for example in audit.examples(cases) { add_example(edit out, agreement, example) }
   out + "\n"
 }

@@ -1,5 +1,6 @@
 // These tests run the real main on a simulated machine.
 import server/scenarios { CommandResult, run_command, write_file }
+import ./legacy { Legacy }
 
 const sample: [u8] = embed "../examples/book.json"
 
@@ -127,4 +128,37 @@ test "probe lists the disputes at each rating, and exits with 1" with scenarios 
       )
     )
   })
+}
+
+test "probe sets out a disputed amount both ways" with scenarios {
+  with_book(() => {
+    expect run_command("probe book.json --agreement birch").stdout.contains("""
+
+        Today's call, disputed by 250,000.00: rounded before the minimum
+        Collateral for Alder Bank, threshold 5,000,000.00 with Birch Capital rated AAA to A- (as today)
+          The agreement
+            Exposure                              8,145,000.00
+            Less the threshold, stopping at zero  5,000,000.00
+            Collateral required                   3,145,000.00
+            Less the value held                   2,904,000.00
+            Unrounded amount                        241,000.00
+            Minimum, which isn't met                250,000.00
+            Result                                     nothing
+          The old function
+            Exposure                                     8,145,000.00
+            Less the threshold, stopping at zero         5,000,000.00
+            Collateral required                          3,145,000.00
+            Less the value held                          2,904,000.00
+            Unrounded amount                               241,000.00
+            Rounded up to a multiple of 10,000.00          250,000.00
+            Minimum, which is met                          250,000.00
+            Result                                 deliver 250,000.00
+
+      """)
+  })
+}
+
+test "if the old function doesn't answer, no agreement is called clean" {
+  Legacy.margin_calls.answer_next(:timed_out)
+  expect probe_all(book.parse(sample)) fails Failure { code: 3, .. }
 }

@@ -3,7 +3,7 @@ import ./boundaries
 import ./faults { Fault }
 import ./legacy
 import ./margin { Terms }
-import ./money { Balance, Exposure, cent }
+import ./money { Balance, Exposure, Money, cent }
 
 // Both answers at one exposure. A delivery is positive, and a return is negative.
 pub data Probe {
@@ -14,6 +14,7 @@ pub data Probe {
 }
 
 pub fn Probe.is_disputed(self) -> Bool { @agreed != @old_answer }
+pub fn Probe.difference(self) -> Money { (@agreed - @old_answer).abs() }
 
 // The answers differ at both of these, and at every exposure between them.
 pub data Dispute {

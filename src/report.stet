@@ -11,7 +11,7 @@ pub fn add_table(edit out: Text, indent: Str, rows: [List<Text>], alignments: [u
   for row in unicode.format_table(rows, alignments).lines() { out.add("{indent}{row}\n") }
 }
 
-fn add_working(edit out: Text, indent: Str, lines: [Line]) {
+pub fn add_working(edit out: Text, indent: Str, lines: [Line]) {
   add_table(edit out, indent, lines.map(line => [line.label, line.value]), [:left, :right])
 }
 

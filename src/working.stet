@@ -1,7 +1,9 @@
 // Sets out a calculation a line at a time, so that a person can check it.
 import ./agreement { Agreement, Party, Side }
+import ./faults { Fault }
 import ./margin { Terms, Threshold }
 import ./money { Amount, Exposure, Money, Rounding }
+import ./probe { Probe }
 
 pub data Line { label: Text, value: Text }
 
@@ -92,4 +94,21 @@ pub fn agreed(terms: Terms, exposure: Exposure) -> List<Line> {
   }
 
   lines + [result_line(terms.movement(exposure))]
+}
+
+// Returns the old function's steps. They're rebuilt from its known faults, so if those don't lead
+// to its answer, only the answer is shown.
+pub fn old_function(terms: Terms, probe: Probe) -> List<Line> {
+  if probe.causes is none { return [result_line(probe.old_answer)] }
+
+  understood = faults.misread(terms, Fault.all)
+  size = understood.shortfall(probe.exposure).abs()
+  rounding = understood.deliveries.rounding
+  var lines = unrounded(understood, probe.exposure)
+  if size > 0 {
+    lines += rounding_lines(rounding, size)
+    lines.push(minimum_line(understood.deliveries.minimum, rounding.apply(size)))
+  }
+
+  lines + [result_line(probe.old_answer)]
 }

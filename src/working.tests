@@ -31,3 +31,8 @@ test "a return says when it's limited to what's held" {
     == "Rounded up to a multiple of 100.00: 500.00; Limited to the value held: 450.00; "
       + "Result: return 450.00"
 }
+
+test "no working is made up for an answer that the known faults don't explain" {
+  unexplained = Probe { exposure: 0, agreed: -450, old_answer: 7, causes: none }
+  expect joined(old_function(sample, unexplained)) == "Result: deliver 7.00"
+}
