@@ -73,6 +73,8 @@ pub fn Agreement.transfer(self, holder: Side) -> Transfer? {
   spec unrounded = @terms(holder).shortfall(@exposure_of(holder))
   spec moved = @terms(holder).movement(@exposure_of(holder))
 
+  claim never panics
+
   // Nobody is asked for a transfer when the unrounded amount is below their own minimum.
   claim if result is some(due) { max(unrounded, -unrounded) >= @party(due.from).minimum }
 
@@ -116,4 +118,18 @@ pub proof fn swapping_reverses_direction(original: Agreement, swapped: Agreement
     some(due) => swapped.transfer(holder.other()) == Transfer { ..due, from: due.from.other() }
     none => swapped.transfer(holder.other()) is none
   }
+}
+
+// Holding an ineligible asset, of any value, changes no transfer.
+pub proof fn ineligible_assets_count_for_nothing(
+  before: Agreement,
+  after: Agreement,
+  holder: Side,
+  extra: collateral.Holding,
+) {
+  require identical(after, Agreement { ..before, a: Party { ..before.a, holds: after.a.holds } })
+  require after.a.holds == before.a.holds + [extra]
+  require not before.b.may_give.has(extra.asset)
+
+  claim after.transfer(holder) == before.transfer(holder)
 }
