@@ -17,3 +17,13 @@ test "a range that reaches the largest exposure is open at that end" {
   expect range_text(5, max_amount) == "from 5.00"
   expect range_text(-max_amount, max_amount) == "any"
 }
+
+test "any agreement can be probed and described, and every dispute has a cause" (
+  agreement: Agreement,
+) {
+  cases = audit.cases(agreement)
+  expect cases.all(case => case.probes.all(probed => probed.causes is not none))
+  expect audit.examples(cases).is_empty() != cases.any(case => case.is_disputed())
+  expect describe(agreement, cases) succeeds
+  expect report.explanation(agreement) succeeds
+}
