@@ -13,3 +13,15 @@
 4. Swapping the two parties and their terms reverses each transfer, and leaves its amount alone.
 5. An amount that reaches the minimum is called for, rounded as the agreement declares for that kind of transfer.
 6. An exposure is reported as disputed only if the old function and the agreement really differ there, and an agreement on which they differ is never reported as clean.
+
+## Other rules
+- Each party's collateral is worked out separately, with its own test of the minimum. So when the exposure changes sides, one party may both return and deliver.
+- An amount exactly at the minimum is transferred, even if rounding then takes it below the minimum. An amount that rounds to zero isn't.
+- To the nearest multiple, a half rounds up.
+- "What is held" is the discounted value of the eligible assets. A return that would round to more is cut to that value, even if it isn't a multiple. Which assets to hand back isn't chosen.
+- Each holding's discounted value is rounded down to a cent, before anything is added up or compared with a minimum.
+- An asset is eligible only if the giver's list has exactly its name.
+- A party has one rating, on the scale of S&P and Fitch. An unrated party gets the base threshold.
+- All of an agreement's figures are in its one currency, with at most two decimal places, and a discount has at most four. More are refused, and never rounded.
+- No figure, nor the total of a party's holdings, may exceed 1,000,000,000,000,000, so that no sum can overflow. In a probe, "up to" and "from" reach that limit.
+- A book with any mistake is refused whole. That includes an unknown field, a repeated step and two agreements with one name.
