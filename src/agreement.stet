@@ -68,24 +68,63 @@ pub fn Agreement.terms(self, holder_side: Side) -> Terms {
   }
 }
 
+// A leg as the agreement's own words give it. Claims use this, and not `terms` or the helpers
+// above, so that a term that's taken from the wrong party or step can't change both.
+spec data Declared { holder: Party, giver: Party, exposure: Money }
+
+spec fn Agreement.declared(self, holder: Side) -> Declared {
+  if holder is :a {
+    Declared { holder: @a, giver: @b, exposure: @exposure }
+  } else {
+    Declared { holder: @b, giver: @a, exposure: -@exposure }
+  }
+}
+
+spec fn Declared.held(self) -> Money { collateral.total_value(@holder.holds, @giver.may_give) }
+
+spec fn Declared.after_threshold(self, amount: Money) -> Money {
+  threshold = @giver.threshold.threshold_for(@giver.rating)
+  if threshold is :limited(limit) and amount > limit { amount - limit } else { 0 }
+}
+
+spec fn Declared.unrounded(self, order: Order) -> Money {
+  independent = @giver.independent_amount - @holder.independent_amount
+  owed = match order {
+    :independent_amount_first => @after_threshold(@exposure + independent)
+    :threshold_first => @after_threshold(@exposure) + independent
+  }
+
+  max(owed, 0) - @held()
+}
+
 // Returns the transfer that's due on the leg on which this party is secured.
 pub fn Agreement.transfer(self, holder: Side) -> Transfer? {
-  spec unrounded = @terms(holder).shortfall(@exposure_of(holder))
-  spec moved = @terms(holder).movement(@exposure_of(holder))
+  spec leg = @declared(holder)
+  spec unrounded = leg.unrounded(@order)
 
   claim never panics
 
   // Nobody is asked for a transfer when the unrounded amount is below their own minimum.
-  claim if result is some(due) { max(unrounded, -unrounded) >= @party(due.from).minimum }
+  claim if result is some(due) {
+    max(unrounded, -unrounded) >= if due.from is :a { @a.minimum } else { @b.minimum }
+  }
 
   // Only the holder returns anything, and never more than its eligible holdings count for.
   claim if result is some(due) and due.kind is :give_back {
-    due.from == holder
-      and due.amount
-        <= collateral.total_value(@party(holder).holds, @party(holder.other()).may_give)
+    due.from == holder and due.amount <= leg.held()
   }
 
-  // Whatever the leg's terms call for is asked of the right party.
+  // With the steps in their declared order, what reaches the giver's minimum is delivered, rounded
+  // as deliveries are. What reaches the holder's is returned, rounded as returns are.
+  spec moved = if unrounded >= leg.giver.minimum {
+    @delivery_rounding.apply(unrounded)
+  } else if -unrounded >= leg.holder.minimum {
+    -min(@return_rounding.apply(-unrounded), leg.held())
+  } else {
+    0
+  }
+
+  // Exactly that is asked, and of the right party.
   claim match result {
     some(Transfer { kind: :deliver, from, amount }) =>
       from != holder and amount == moved and amount > 0

@@ -50,6 +50,14 @@ pub fn Threshold.excess(self, amount: Balance) -> Money {
 pub fn Terms.required(self, exposure: Exposure) -> Money {
   claim 0 <= result <= max_amount * 2
 
+  // The threshold absorbs an independent amount that's declared ahead of it, and no other.
+  claim result == match (@order, @threshold) {
+    (:independent_amount_first, :limited(limit)) => max(exposure + @independent_amount - limit, 0)
+    (:independent_amount_first, :unlimited) => 0
+    (:threshold_first, :limited(limit)) => max(max(exposure - limit, 0) + @independent_amount, 0)
+    (:threshold_first, :unlimited) => max(@independent_amount, 0)
+  }
+
   // A giver within its threshold owes no more than its independent amount, and a giver over it
   // owes the excess as well.
   claim if @threshold is :limited(limit) and exposure >= limit {
