@@ -68,6 +68,23 @@ pub fn parse(source: [u8]) -> List<Agreement> {
 
 fn Entry.invalid(self, reason: LogLine) -> Invalid { Invalid { place: @name, reason } }
 
+// The order that steps may be declared in, stated apart from the table of stages.
+spec fn may_precede(earlier: Step, later: Step) -> Bool {
+  match earlier {
+    :independent_amount(_) => later is not :independent_amount(_)
+    :threshold(_) => later is not :threshold(_)
+    :collateral(_) => later is :minimum(_) | :rounding(_)
+    :minimum(_) => later is :rounding(_)
+    :rounding(_) => false
+  }
+}
+
+spec fn are_in_order(steps: [Step]) -> Bool {
+  every later in 0..steps.size {
+    every earlier in 0..later { may_precede(steps[earlier], steps[later]) }
+  }
+}
+
 fn Entry.check_steps(self) {
   kinds = @steps.map(step => step.kind())
   for at, kind in kinds {
@@ -80,8 +97,52 @@ fn Entry.check_steps(self) {
   if not kinds.has(:collateral) { fail @invalid("it needs a collateral step") }
 }
 
+spec fn ScheduleEntry.is_read_as(self, schedule: Schedule) -> Bool {
+  schedule.base == @base
+    and schedule.bands.all(band => @by_rating.get(band.floor) == band.threshold)
+    and every floor, threshold in @by_rating { schedule.bands.has(Band { floor, threshold }) }
+}
+
+spec fn PartyEntry.is_read_as(self, party: Party) -> Bool {
+  party.name == @name and party.rating == @rating and party.holds == @holds
+}
+
+// Returns true if the agreement has this step's terms, each for its own party or kind of transfer.
+spec fn has_terms_of(agreement: Agreement, step: Step) -> Bool {
+  match step {
+    :independent_amount(amounts) =>
+      agreement.a.independent_amount == amounts.a and agreement.b.independent_amount == amounts.b
+    :threshold(thresholds) => thresholds.a.is_read_as(agreement.a.threshold)
+      and thresholds.b.is_read_as(agreement.b.threshold)
+    :collateral(eligibility) => identical(agreement.a.may_give, eligibility.a)
+      and identical(agreement.b.may_give, eligibility.b)
+    :minimum(minimums) => agreement.a.minimum == minimums.a and agreement.b.minimum == minimums.b
+    :rounding(roundings) => agreement.delivery_rounding == roundings.deliveries
+      and agreement.return_rounding == roundings.returns
+  }
+}
+
 // A step that isn't declared has no effect.
 fn Entry.agreement(self) -> Agreement {
+  claim succeeds == (are_in_order(@steps) and @steps.any(step => step is :collateral(_)))
+
+  // The threshold is worked out first just if it's declared ahead of an independent amount.
+  claim if succeeds {
+    (result.order is :threshold_first) == any later in 0..@steps.size {
+      @steps[later] is :independent_amount(_)
+        and any earlier in 0..later { @steps[earlier] is :threshold(_) }
+    }
+  }
+
+  // Every declared term and figure is kept, for its own party.
+  claim if succeeds {
+    every step in @steps { has_terms_of(result, step) }
+  }
+
+  claim if succeeds {
+    result.exposure == @exposure and @a.is_read_as(result.a) and @b.is_read_as(result.b)
+  }
+
   @check_steps()
 
   var agreement = Agreement {
@@ -125,5 +186,7 @@ fn Entry.agreement(self) -> Agreement {
 fn PartyEntry.party(self) -> Party { Party { name: @name, rating: @rating, holds: @holds } }
 
 fn ScheduleEntry.schedule(self) -> Schedule {
+  claim @is_read_as(result)
+
   Schedule { base: @base, bands: @by_rating.map((floor, threshold) => Band { floor, threshold }) }
 }

@@ -66,6 +66,14 @@ test "the threshold may be declared ahead of the independent amount" {
   expect parse(source)[0].order == :threshold_first
 }
 
+test "a step that isn't declared has no effect" {
+  [read_back] = parse(book_with([collateral_step])) else panic("there's one agreement")
+  party = read_back.party(each(agreement.Side.all))
+  expect party.independent_amount == 0 and party.minimum == 0
+  expect party.threshold.threshold_for(party.rating) == :limited(0)
+  expect read_back.delivery_rounding.multiple == 0.01 and read_back.return_rounding.multiple == 0.01
+}
+
 test "steps that are out of order, repeated or missing are refused" {
   expect refusal(book_with([collateral_step, rounding_step, minimum_step]))
     == "x: the minimum step has to come before the rounding step"
