@@ -1,5 +1,5 @@
 // An agreement between two parties, and the transfers that it calls for.
-import ./collateral { Discounts, Holdings }
+import ./collateral { Discounts, Holding, Holdings }
 import ./margin { Order, Terms, TransferTerms }
 import ./money { Amount, Exposure, Money, Rounding }
 import ./ratings { Rating, Schedule }
@@ -159,16 +159,24 @@ pub proof fn swapping_reverses_direction(original: Agreement, swapped: Agreement
   }
 }
 
-// Holding an ineligible asset, of any value, changes no transfer.
+// Ineligible assets change no transfer, whichever party holds them and wherever they're listed.
 pub proof fn ineligible_assets_count_for_nothing(
   before: Agreement,
   after: Agreement,
   holder: Side,
-  extra: collateral.Holding,
 ) {
-  require identical(after, Agreement { ..before, a: Party { ..before.a, holds: after.a.holds } })
-  require after.a.holds == before.a.holds + [extra]
-  require not before.b.may_give.has(extra.asset)
+  require identical(after, Agreement {
+    ..before,
+    a: Party { ..before.a, holds: after.a.holds },
+    b: Party { ..before.b, holds: after.b.holds },
+  })
+
+  require eligible(after.a.holds, before.b) == eligible(before.a.holds, before.b)
+  require eligible(after.b.holds, before.a) == eligible(before.b.holds, before.a)
 
   claim after.transfer(holder) == before.transfer(holder)
+}
+
+spec fn eligible(holdings: [Holding], giver: Party) -> [Holding] {
+  holdings.filter(holding => giver.may_give.has(holding.asset))
 }

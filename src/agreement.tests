@@ -1,4 +1,3 @@
-import ./collateral { Holding }
 import ./ratings { Band }
 
 // Alder holds bonds that count for 450, and shares that Birch wasn't entitled to give.
