@@ -59,6 +59,7 @@ const combinations = list_combinations()
 // answer as it's known to, since a smaller set could then only match by chance.
 pub fn causes(terms: Terms, exposure: Exposure, old_answer: Balance) -> List<Fault>? {
   claim if result is some(found) { replay(terms, exposure, found) == old_answer }
+  claim if result is not none { replay(terms, exposure, Fault.all) == old_answer }
 
   if replay(terms, exposure, Fault.all) != old_answer { return none }
   combinations.first_where(faults => replay(terms, exposure, faults) == old_answer)

@@ -16,11 +16,38 @@ pub data Probe {
 pub fn Probe.is_disputed(self) -> Bool { @agreed != @old_answer }
 pub fn Probe.difference(self) -> Money { (@agreed - @old_answer).abs() }
 
+// Returns true if the probe has the agreement's answer, and only has causes if the old function
+// answered as its known faults predict.
+pub spec fn Probe.is_of(self, terms: Terms) -> Bool {
+  @agreed == terms.movement(@exposure)
+    and (@causes is none or @old_answer == faults.replay(terms, @exposure, Fault.all))
+}
+
 // The answers differ at both of these, and at every exposure between them.
 pub data Dispute {
   first: Probe,
   last: Probe,
   causes: List<Fault>?,  // These are the causes of all the probes in the range.
+}
+
+// Returns true if the known faults lead away from the agreement at every cent from low to high.
+spec fn differ_throughout(terms: Terms, low: Exposure, high: Exposure) -> Bool {
+  every exposure: Exposure {
+    if low <= exposure <= high {
+      terms.movement(exposure) != faults.replay(terms, exposure, Fault.all)
+    }
+  }
+}
+
+// Returns true if the old function was asked about every cent from low to high, and differed.
+spec fn seen_to_differ(probes: [Probe], low: Exposure, high: Exposure) -> Bool {
+  every exposure: Exposure {
+    if low <= exposure <= high {
+      any probe in probes {
+        probe.exposure == exposure and probe.agreed != probe.old_answer
+      }
+    }
+  }
 }
 
 fn Dispute.extend_to(edit self, probe: Probe) {
@@ -32,6 +59,11 @@ fn Dispute.extend_to(edit self, probe: Probe) {
 
 // Asks the old function about each exposure.
 pub fn compare(terms: Terms, exposures: [Exposure]) -> List<Probe> {
+  claim if succeeds { result.map(probe => probe.exposure) == exposures }
+  claim if succeeds {
+    every probe in result { probe.is_of(terms) }
+  }
+
   answers = legacy.ask(faults.legacy_inputs(terms), exposures)
   var probes = List<Probe>()
   for at, exposure in exposures {
@@ -59,15 +91,65 @@ fn can_join(low: Probe, high: Probe) -> Bool {
   high.old_answer < low.agreed or high.agreed < low.old_answer
 }
 
+proof fn joining_hides_no_agreement(terms: Terms, low: Probe, high: Probe) {
+  require low.is_of(terms), high.is_of(terms), low.is_disputed(), high.is_disputed()
+  require can_join(low, high), low.causes is not none
+
+  claim differ_throughout(terms, low.exposure, high.exposure)
+
+  prove every exposure: Exposure {
+    if low.exposure <= exposure <= high.exposure {
+      terms.movement(exposure) != faults.replay(terms, exposure, Fault.all)
+    }
+  } by {
+    margin.more_exposure_never_calls_less(terms, low.exposure, exposure)
+    margin.more_exposure_never_calls_less(terms, exposure, high.exposure)
+    faults.faults_keep_answers_in_order(terms, low.exposure, exposure)
+    faults.faults_keep_answers_in_order(terms, exposure, high.exposure)
+  }
+}
+
 // The probes have to be in rising order of exposure.
 pub fn disputes(probes: [Probe]) -> List<Dispute> {
   claim result.is_empty() == probes.all(probe => not probe.is_disputed())
   claim every dispute in result { dispute.first.is_disputed() and dispute.last.is_disputed() }
 
+  // The two differ at every cent of a range. If it has causes, that's inferred from the known
+  // faults. If it has none, nothing is inferred.
+  claim every terms: Terms {
+    if probes.all(probe => probe.is_of(terms)) {
+      every dispute in result {
+        if dispute.causes is not none {
+          differ_throughout(terms, dispute.first.exposure, dispute.last.exposure)
+        }
+      }
+    }
+  }
+
+  claim every dispute in result {
+    if dispute.causes is none {
+      seen_to_differ(probes, dispute.first.exposure, dispute.last.exposure)
+    }
+  }
+
   var found = List<Dispute>()
   for at, probe in probes {
+    invariant if at > 0 and probes[at - 1].is_disputed() {
+      found.size > 0 and found[found.size - 1].last == probes[at - 1]
+    }
+
+    invariant every dispute in found { (dispute.causes is none) == (dispute.last.causes is none) }
+
     if not probe.is_disputed() { continue }
     if at > 0 and probes[at - 1].is_disputed() and can_join(probes[at - 1], probe) {
+      prove every terms: Terms {
+        if probes[at - 1].is_of(terms) and probe.is_of(terms) and probe.causes is not none {
+          differ_throughout(terms, probes[at - 1].exposure, probe.exposure)
+        }
+      } by {
+        joining_hides_no_agreement(terms, probes[at - 1], probe)
+      }
+
       found[found.size - 1].extend_to(probe)
     } else {
       found.push(Dispute { first: probe, last: probe, causes: probe.causes })
