@@ -9,6 +9,10 @@ const stretches_per_side = 2
 
 // Returns the exposures to probe, in rising order.
 pub fn probe_points(terms: Terms) -> List<Exposure> {
+  claim every later in 0..result.size {
+    every earlier in 0..later { result[earlier] < result[later] }
+  }
+
   var points = List<Money>()
   for boundary in boundaries(terms) {
     // The change comes just before the boundary, so these are two cents on each side of it.
@@ -29,9 +33,10 @@ pub fn probe_points(terms: Terms) -> List<Exposure> {
     }
   }
 
-  points.sort()
-  points.dedup()
-  points.filter_map(point => Exposure.of(point))
+  var exposures = points.filter_map(point => Exposure.of(point))
+  exposures.sort()
+  exposures.dedup()
+  exposures
 }
 
 // Returns the exposures at which either calculation starts to behave differently.

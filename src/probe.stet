@@ -50,7 +50,29 @@ spec fn seen_to_differ(probes: [Probe], low: Exposure, high: Exposure) -> Bool {
   }
 }
 
+pub spec fn are_rising(probes: [Probe]) -> Bool {
+  every later in 0..probes.size {
+    every earlier in 0..later { probes[earlier].exposure < probes[later].exposure }
+  }
+}
+
+spec fn Dispute.includes(self, probe: Probe) -> Bool {
+  @first.exposure <= probe.exposure <= @last.exposure
+}
+
+spec fn blames(causes: List<Fault>?, fault: Fault) -> Bool {
+  causes is some(known) and known.has(fault)
+}
+
 fn Dispute.extend_to(edit self, probe: Probe) {
+  claim @first == old @first and @last == probe
+  claim (@causes is none) == (old @causes is none)
+  claim if @causes is not none {
+    every fault: Fault {
+      blames(@causes, fault) == (blames(old @causes, fault) or blames(probe.causes, fault))
+    }
+  }
+
   @last = probe
   if edit @causes is some(known) and probe.causes is some(more) {
     for fault in more { known.push_unique(fault) }
@@ -132,6 +154,24 @@ pub fn disputes(probes: [Probe]) -> List<Dispute> {
     }
   }
 
+  // A range runs from one probe to another, and no disputed probe is left out.
+  claim every dispute in result { probes.has(dispute.first) and probes.has(dispute.last) }
+  claim if are_rising(probes) {
+    every probe in probes {
+      (probe.agreed != probe.old_answer) == result.any(dispute => dispute.includes(probe))
+    }
+  }
+
+  // A range has the causes of all its probes, and no others.
+  claim if are_rising(probes) {
+    every dispute in result {
+      every fault: Fault {
+        blames(dispute.causes, fault)
+          == probes.any(probe => dispute.includes(probe) and blames(probe.causes, fault))
+      }
+    }
+  }
+
   var found = List<Dispute>()
   for at, probe in probes {
     invariant if at > 0 and probes[at - 1].is_disputed() {
@@ -160,6 +200,10 @@ pub fn disputes(probes: [Probe]) -> List<Dispute> {
 }
 
 pub fn around_boundaries(terms: Terms) -> List<Probe> {
+  claim if succeeds {
+    are_rising(result) and result.all(probe => probe.is_of(terms))
+  }
+
   compare(terms, boundaries.probe_points(terms))
 }
 
