@@ -16,16 +16,63 @@ pub data Case {
 }
 
 pub fn Case.is_disputed(self) -> Bool {
+  claim result
+    == (@probes.any(probed => probed.agreed != probed.old_answer)
+      or (@today is some(today) and today.agreed != today.old_answer))
+
   @probes.any(each_probe => each_probe.is_disputed()) or (@today?.is_disputed() else false)
 }
 
+// Returns true if the case has the terms that the agreement gives at each of its ratings.
+spec fn Case.is_of(self, agreement: Agreement) -> Bool {
+  schedule = agreement.party(@holder.other()).threshold
+  every rating in @ratings {
+    @terms == Terms { ..agreement.terms(@holder), threshold: schedule.threshold_for(rating) }
+  }
+}
+
+// This is what `probe.disputes` relies on.
+spec fn Case.has_own_probes(self) -> Bool {
+  probe.are_rising(@probes) and @probes.all(probed => probed.is_of(@terms))
+}
+
+spec fn covers(found: [Case], holder: Side, rating: Rating?) -> Bool {
+  found.any(case => case.holder == holder and case.ratings.has(rating))
+}
+
 pub fn cases(agreement: Agreement) -> List<Case> {
+  claim if succeeds {
+    every case in result { case.is_of(agreement) and case.has_own_probes() }
+  }
+
+  // No rating of either party is left out.
+  claim if succeeds {
+    every holder: Side {
+      every rating: Rating? { covers(result, holder, rating) }
+    }
+  }
+
   scale = all_or_none(Rating.all)
   var found = List<Case>()
-  for holder in Side.all {
+  for side_at, holder in Side.all {
+    invariant every case in found { case.is_of(agreement) and case.has_own_probes() }
+    invariant every side in Side.all[..side_at] {
+      every rating in scale { covers(found, side, rating) }
+    }
+
     giver = agreement.party(holder.other())
     current = agreement.terms(holder)
-    for band in scale.chunks_by(rating => giver.threshold.threshold_for(rating)) {
+    bands = scale.chunks_by(rating => giver.threshold.threshold_for(rating))
+    for band_at, band in bands {
+      invariant every case in found { case.is_of(agreement) and case.has_own_probes() }
+      invariant every side in Side.all[..side_at] {
+        every rating in scale { covers(found, side, rating) }
+      }
+
+      invariant every done in bands[..band_at] {
+        every rating in done { covers(found, holder, rating) }
+      }
+
       terms = Terms { ..current, threshold: giver.threshold.threshold_for(band[0]) }
       today: Probe? = if band.has(giver.rating) {
         probe.compare(terms, [agreement.exposure_of(holder)])[0]
@@ -43,6 +90,8 @@ pub fn cases(agreement: Agreement) -> List<Case> {
     }
   }
 
+  prove every rating: Rating { Rating.all.has(rating) }
+  prove every rating in scale { covers(found, :a, rating) and covers(found, :b, rating) }
   found
 }
 
@@ -85,7 +134,9 @@ pub fn examples(all_cases: [Case]) -> List<Example> {
 }
 
 // Returns the items, followed by none.
-fn all_or_none<T: Plain>(items: [T]) -> List<T?> {
+fn all_or_none<T: Plain + Equal>(items: [T]) -> List<T?> {
+  claim result.has(none) and every item in items { result.has(item) }
+
   var all = List<T?>()
   for item in items { all.push(item) }
   all.push(none)
