@@ -1,0 +1,154 @@
+// A model to check the printed reports against. It counts in whole cents, and calls nothing of
+// the program's.
+import random
+
+pub data Firm {
+  name: Text,
+  rating: Int,  // This is a position in `grades`, and is past the end if the firm is unrated.
+  threshold_from_a: Int,
+  threshold_from_bbb: Int,
+  base_threshold: Int,
+  independent_amount: Int,
+  minimum: Int,
+  bond_discount: Int,  // This is the percentage off the bonds that the firm gives.
+  cash: Int,
+  bonds: Int,
+  shares: Int,  // These are never eligible.
+}
+
+pub data Rule { direction: Text, multiple: Int }
+
+pub data Deal {
+  exposure: Int,
+  a: Firm,
+  b: Firm,
+  is_threshold_first: Bool,
+  deliveries: Rule,
+  returns: Rule,
+}
+
+const grades: List<Text> = ["AA", "A", "A-", "BBB", "BBB-"]
+const directions: List<Text> = ["up", "down", "nearest"]
+
+fn random_firm(edit rng: random.Rng, name: Str) -> Firm {
+  Firm {
+    name,
+    rating: rng.below(grades.size + 1),
+    threshold_from_a: rng.below(40),
+    threshold_from_bbb: rng.below(40),
+    base_threshold: rng.below(40),
+    independent_amount: rng.below(30),
+    minimum: rng.below(25),
+    bond_discount: rng.below(101),
+    cash: rng.below(20),
+    bonds: rng.below(40),
+    shares: rng.below(40),
+  }
+}
+
+fn random_rule(edit rng: random.Rng) -> Rule {
+  Rule { direction: directions[rng.below(3)], multiple: 1 + rng.below(12) }
+}
+
+pub fn random_deal(edit rng: random.Rng) -> Deal {
+  Deal {
+    exposure: rng.below(241) - 120,
+    a: random_firm(edit rng, "Alder"),
+    b: random_firm(edit rng, "Birch"),
+    is_threshold_first: rng.below(2) == 0,
+    deliveries: random_rule(edit rng),
+    returns: random_rule(edit rng),
+  }
+}
+
+pub fn dollars(cents: Int) -> Text {
+  "{if cents < 0 { "-" } else { "" }}{cents.abs() / 100}.{(cents.abs() % 100).zero_pad(2)}"
+}
+
+// The text below has < > and ' in place of JSON's braces and quotes.
+fn Firm.party(self) -> Text {
+  rating = if grades.get(@rating) is some(grade) { "'{grade}'" } else { "null" }
+  holds = [("cash", @cash), ("share", @shares), ("bond", @bonds)].map(
+    ((asset, cents)) => "<'asset': '{asset}', 'market_value': {dollars(cents)}>"
+  )
+  "<'name': '{@name}', 'rating': {rating}, 'holds': [{holds.join(", ")}]>"
+}
+
+fn Firm.schedule(self) -> Text {
+  bands = "<'BBB': {dollars(@threshold_from_bbb)}, 'A': {dollars(@threshold_from_a)}>"
+  "<'base': {dollars(@base_threshold)}, 'by_rating': {bands}>"
+}
+
+fn Rule.rounding(self) -> Text {
+  "<'direction': '{@direction}', 'multiple': {dollars(@multiple)}>"
+}
+
+fn Deal.step(self, name: Str, term: fn(Firm) -> Text) -> Text {
+  "<'step': '{name}', 'a': {term(@a)}, 'b': {term(@b)}>"
+}
+
+// Returns the text of a book that has just this deal.
+pub fn Deal.book(self) -> Text {
+  var steps: List<Text> = [
+    @step("independent_amount", firm => dollars(firm.independent_amount)),
+    @step("threshold", firm => firm.schedule()),
+    @step("collateral", firm => "<'cash': 0, 'bond': {firm.bond_discount}>"),
+    @step("minimum", firm => dollars(firm.minimum)),
+    "<'step': 'rounding', 'deliveries': {@deliveries.rounding()}, 'returns': {@returns.rounding()}>",
+  ]
+
+  if @is_threshold_first { steps.swap(0, 1) }
+  source = "[<'name': 'x', 'currency': 'USD', 'exposure': {dollars(@exposure)}, "
+    + "'a': {@a.party()}, 'b': {@b.party()}, 'steps': [{steps.join(", ")}]>]"
+  source.replace("<", `{`).replace(">", `}`).replace("'", `"`)
+}
+
+fn Rule.round(self, cents: Int) -> Int {
+  var below = 0
+  while below + @multiple <= cents { below += @multiple }
+  above = if below == cents { below } else { below + @multiple }
+  if @direction == "nearest" {
+    return if cents - below < above - cents { below } else { above }
+  }
+
+  if @direction == "up" { above } else { below }
+}
+
+// The exposure is what the giver owes the holder.
+pub data Leg { deal: Deal, holder: Firm, giver: Firm, exposure: Int }
+
+pub fn Deal.legs(self) -> List<Leg> {
+  [
+    Leg { deal: self, holder: @a, giver: @b, exposure: @exposure },
+    Leg { deal: self, holder: @b, giver: @a, exposure: -@exposure },
+  ]
+}
+
+fn Leg.threshold(self) -> Int {
+  match @giver.rating {
+    0 | 1 => @giver.threshold_from_a
+    2 | 3 => @giver.threshold_from_bbb
+    else => @giver.base_threshold
+  }
+}
+
+fn Leg.independent_amount(self) -> Int { @giver.independent_amount - @holder.independent_amount }
+fn Leg.bond_value(self) -> Int { @holder.bonds * (100 - @giver.bond_discount) / 100 }
+fn Leg.held(self) -> Int { @holder.cash + @bond_value() }
+
+fn Leg.owed(self, is_threshold_first: Bool) -> Int {
+  var owed = @exposure - @threshold()
+  if is_threshold_first and owed < 0 { owed = 0 }
+  max(owed + @independent_amount(), 0)
+}
+
+// Returns the delivery that the agreement calls for, which is negative for a return.
+pub fn Leg.agreed(self) -> Int {
+  owed = @owed(@deal.is_threshold_first)
+  held = @held()
+  if owed > held {
+    return if owed - held < @giver.minimum { 0 } else { @deal.deliveries.round(owed - held) }
+  }
+
+  if held - owed < @holder.minimum { 0 } else { -min(@deal.returns.round(held - owed), held) }
+}
