@@ -5,7 +5,7 @@ import random
 pub data Firm {
   name: Text,
   rating: Int,  // This is a position in `grades`, and is past the end if the firm is unrated.
-  threshold_from_a: Int,
+  threshold_from_a: Int?,  // This is none if it's unlimited.
   threshold_from_bbb: Int,
   base_threshold: Int,
   independent_amount: Int,
@@ -34,7 +34,7 @@ fn random_firm(edit rng: random.Rng, name: Str) -> Firm {
   Firm {
     name,
     rating: rng.below(grades.size + 1),
-    threshold_from_a: rng.below(40),
+    threshold_from_a: if rng.below(6) == 0 { none } else { rng.below(40) },
     threshold_from_bbb: rng.below(40),
     base_threshold: rng.below(40),
     independent_amount: rng.below(30),
@@ -75,7 +75,8 @@ fn Firm.party(self) -> Text {
 }
 
 fn Firm.schedule(self) -> Text {
-  bands = "<'BBB': {dollars(@threshold_from_bbb)}, 'A': {dollars(@threshold_from_a)}>"
+  from_a = if @threshold_from_a is some(cents) { dollars(cents) } else { "'unlimited'" }
+  bands = "<'BBB': {dollars(@threshold_from_bbb)}, 'A': {from_a}>"
   "<'base': {dollars(@base_threshold)}, 'by_rating': {bands}>"
 }
 
@@ -124,7 +125,7 @@ pub fn Deal.legs(self) -> List<Leg> {
   ]
 }
 
-fn Leg.threshold(self) -> Int {
+fn Leg.threshold(self) -> Int? {
   match @giver.rating {
     0 | 1 => @giver.threshold_from_a
     2 | 3 => @giver.threshold_from_bbb
@@ -137,7 +138,11 @@ fn Leg.bond_value(self) -> Int { @holder.bonds * (100 - @giver.bond_discount) / 
 fn Leg.held(self) -> Int { @holder.cash + @bond_value() }
 
 fn Leg.owed(self, is_threshold_first: Bool) -> Int {
-  var owed = @exposure - @threshold()
+  threshold = @threshold() else {
+    return if is_threshold_first { max(@independent_amount(), 0) } else { 0 }
+  }
+
+  var owed = @exposure - threshold
   if is_threshold_first and owed < 0 { owed = 0 }
   max(owed + @independent_amount(), 0)
 }
@@ -151,4 +156,85 @@ pub fn Leg.agreed(self) -> Int {
   }
 
   if held - owed < @holder.minimum { 0 } else { -min(@deal.returns.round(held - owed), held) }
+}
+
+// Returns the lines of a report, with no indentation and with " | " between a table's cells.
+pub fn rows(report: Str) -> List<Text> {
+  report.lines().map(line => {
+    line.split_text("  ")
+      .filter(cell => not cell.is_blank())
+      .map(cell => "{cell.trim()}")
+      .join(" | ")
+  })
+}
+
+pub fn movement_words(cents: Int) -> Text {
+  if cents == 0 { return "nothing" }
+  "{if cents > 0 { "deliver" } else { "return" }} {dollars(cents.abs())}"
+}
+
+pub fn Leg.threshold_words(self) -> Text {
+  if @threshold() is some(cents) { dollars(cents) } else { "unlimited" }
+}
+
+// Returns the rows that say how the threshold was chosen and the holdings were valued.
+pub fn Leg.valuation_rows(self) -> List<Text> {
+  [
+    "Rating of {@giver.name} | {grades.get(@giver.rating) else "unrated"}",
+    "Holds cash worth {dollars(@holder.cash)}, less 0% | {dollars(@holder.cash)}",
+    "Holds share worth {dollars(@holder.shares)}, ineligible | 0.00",
+    "Holds bond worth {dollars(@holder.bonds)}, less {@giver.bond_discount}% | {dollars(@bond_value())}",
+  ]
+}
+
+fn Leg.unrounded_rows(self, is_threshold_first: Bool) -> List<Text> {
+  over = if @threshold() is some(limit) { max(@exposure - limit, 0) } else { 0 }
+  floor = if is_threshold_first and over + @independent_amount() < 0 {
+    ", stopping at zero"
+  } else {
+    ""
+  }
+
+  var steps: List<Text> = ["Less the threshold, stopping at zero | {@threshold_words()}"]
+  if @independent_amount() != 0 {
+    steps.push("Plus the net independent amount{floor} | {dollars(@independent_amount())}")
+  }
+
+  if not is_threshold_first { steps.reverse() }
+  owed = @owed(is_threshold_first)
+  steps.insert(0, "Exposure | {dollars(@exposure)}")
+  steps + [
+    "Collateral required | {dollars(owed)}",
+    "Less the value held | {dollars(@held())}",
+    "Unrounded amount | {dollars(owed - @held())}",
+  ]
+}
+
+fn minimum_row(minimum: Int, cents: Int) -> Text {
+  "Minimum, which {if cents < minimum { "isn't" } else { "is" }} met | {dollars(minimum)}"
+}
+
+fn Rule.rows(self, cents: Int) -> List<Text> {
+  if @multiple == 1 { return [] }
+  way = if @direction == "nearest" { "to the nearest" } else { "{@direction} to a" }
+  ["Rounded {way} multiple of {dollars(@multiple)} | {dollars(@round(cents))}"]
+}
+
+pub fn Leg.agreed_rows(self) -> List<Text> {
+  var lines = @unrounded_rows(@deal.is_threshold_first)
+  short = @owed(@deal.is_threshold_first) - @held()
+  if short > 0 {
+    lines.push(minimum_row(@giver.minimum, short))
+    if short >= @giver.minimum { lines += @deal.deliveries.rows(short) }
+  } else if short < 0 {
+    lines.push(minimum_row(@holder.minimum, -short))
+    if -short >= @holder.minimum {
+      lines += @deal.returns.rows(-short)
+      if @deal.returns.round(-short) > @held() {
+        lines.push("Limited to the value held | {dollars(@held())}")
+      }
+    }
+  }
+
+  lines + ["Result | {movement_words(@agreed())}"]
 }

@@ -29,3 +29,17 @@ test "the printed calls match the model's, whichever party is written first" {
       == expected
   }
 }
+
+test "every line of the printed working matches the model's" {
+  var rng = random.new(2)
+  for _ in 0..1000 {
+    deal = model.random_deal(edit rng)
+    var expected = List<Text>()
+    for leg in deal.legs() {
+      expected += ["", "Collateral for {leg.holder.name}"]
+      expected += leg.valuation_rows() + leg.agreed_rows()
+    }
+
+    expect model.rows(explanation(book.parse(deal.book())[0])) == expected + [""]
+  }
+}
