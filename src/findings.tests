@@ -1,3 +1,7 @@
+import random
+import ./book
+import ./model { Band, Deal, Leg }
+
 test "a run of ratings is described by its ends" {
   expect ratings_text([:aa, :aa_minus, :a_plus]) == "rated AA to A+"
   expect ratings_text([:aaa]) == "rated AAA"
@@ -26,4 +30,100 @@ test "any agreement can be probed and described, and every dispute has a cause" 
   expect audit.examples(cases).is_empty() != cases.any(case => case.is_disputed())
   expect describe(agreement, cases) succeeds
   expect report.explanation(agreement) succeeds
+}
+
+// The tests below check the report as it's printed. They take only the probes' positions from the
+// program, and all else from the model. The old answers in the report are the real Python's.
+
+// Every boundary of the model's deals is well within this many cents of zero.
+const reach = 200
+
+fn read_cents(text: Str) -> Int { text.replace(".", "").to_int() else panic("it's a figure") }
+
+fn read_range(text: Str) -> (Int, Int) {
+  match text.words().list() {
+    ["any"] => (-max_amount.units, max_amount.units)
+    ["up", "to", high] => (-max_amount.units, read_cents(high))
+    ["from", low] => (read_cents(low), max_amount.units)
+    [low, "to", high] => (read_cents(low), read_cents(high))
+    else => (read_cents(text), read_cents(text))
+  }
+}
+
+fn expected_amounts(first: Int, last: Int) -> Text {
+  amounts: List<Int> = if first == last { [first] } else { [first, last] }
+  amounts.map(cents => model.movement_words(cents)).join(" .. ")
+}
+
+// Checks each cell of a row, and returns its range.
+fn check_row(row: Str, leg: Leg, probed: [Int]) -> (Int, Int) {
+  [range, agreed, old_answers, why] =
+    row.split_text(" | ").list() else panic("a row has four cells")
+  (low, high) = read_range(range)
+  expect low <= high
+  expect agreed == expected_amounts(leg.at(low).agreed(), leg.at(high).agreed())
+  expect old_answers == expected_amounts(leg.at(low).old_answer(), leg.at(high).old_answer())
+
+  var causes = List<Text>()
+  for exposure in probed.filter(exposure => low <= exposure <= high) {
+    for cause in leg.at(exposure).causes() { causes.push_unique(cause) }
+  }
+
+  expect why == causes.join("; ")
+  (low, high)
+}
+
+fn check_table(printed: [Text], band: Band, probed: [Int]) {
+  expect printed[..2] == [band.heading, "Exposure | Agreement | Old function | Why"]
+  may_recur = printed.any(row => row.contains(model.recurring_fault))
+  expect printed[printed.size - 1].starts_with("Rounding disputes can recur") == may_recur
+
+  ranges = printed[2..printed.size - if may_recur { 1 } else { 0 }].map(
+    row => check_row(row, band.leg, probed)
+  )
+  for at in 1..ranges.size { expect ranges[at - 1].1 < ranges[at].0 }
+  for exposure in -reach..=reach {
+    leg = band.leg.at(exposure)
+    if ranges.any(((low, high)) => low <= exposure <= high) {
+      expect leg.is_disputed()
+    } else if leg.is_disputed() {
+      expect may_recur and leg.deal.returns != leg.deal.deliveries and not probed.has(exposure)
+    }
+  }
+}
+
+fn differs_anywhere(leg: Leg) -> Bool {
+  for exposure in -reach..=reach {
+    if leg.at(exposure).is_disputed() { return true }
+  }
+
+  false
+}
+
+fn check_report(deal: Deal) {
+  agreement = book.parse(deal.book())[0]
+  cases = audit.cases(agreement)
+  var paragraphs =
+    describe(agreement, cases).trim_end().split_text("\n\n").map(text => model.rows(text))
+  verdict = paragraphs.remove(0)
+
+  bands = deal.legs().flat_map(leg => leg.bands())
+  expect cases.size == bands.size
+  var asked = deal.legs()
+  for at, band in bands {
+    probed = cases[at].probes.map(each_probe => each_probe.exposure.units)
+    asked += probed.map(exposure => band.leg.at(exposure))
+    if differs_anywhere(band.leg) { check_table(paragraphs.remove(0), band, probed) }
+  }
+
+  disputed = asked.count(leg => leg.is_disputed())
+  summary = if disputed == 0 { "no dispute in" } else { "disputes in {disputed} of" }
+  expect verdict == ["x (USD): {summary} {asked.size} probes"]
+  expect paragraphs.all(paragraph => paragraph[0].contains(", disputed by "))
+}
+
+test "the printed report matches the model" {
+  set_time_limit(120s)
+  var rng = random.new(3)
+  for _ in 0..300 { check_report(model.random_deal(edit rng)) }
 }

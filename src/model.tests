@@ -238,3 +238,75 @@ pub fn Leg.agreed_rows(self) -> List<Text> {
 
   lines + ["Result | {movement_words(@agreed())}"]
 }
+
+pub const recurring_fault = "delivery's rounding on a return"
+
+// A set of faults is a number, with a bit for each of these.
+const fault_titles: List<Text> = [
+  "rounded before the minimum",
+  "threshold after the independent amount",
+  "delivery's minimum on a return",
+  recurring_fault,
+  "returned more than is held",
+]
+
+fn has_fault(faults: Int, position: Int) -> Bool { ((faults >> position) & 1) == 1 }
+
+fn Leg.answer_with(self, faults: Int) -> Int {
+  short = @owed(@deal.is_threshold_first and not has_fault(faults, 1)) - @held()
+  minimum = if short > 0 or has_fault(faults, 2) { @giver.minimum } else { @holder.minimum }
+  rule = if short > 0 or has_fault(faults, 3) { @deal.deliveries } else { @deal.returns }
+  amount = rule.round(short.abs())
+  if (if has_fault(faults, 0) { amount } else { short.abs() }) < minimum { return 0 }
+  if short > 0 { return amount }
+  if amount > @held() and not has_fault(faults, 4) { -@held() } else { -amount }
+}
+
+pub fn Leg.old_answer(self) -> Int { @answer_with(0b11111) }
+pub fn Leg.is_disputed(self) -> Bool { @agreed() != @old_answer() }
+pub fn Leg.at(self, exposure: Int) -> Leg { Leg { ..self, exposure } }
+
+// Returns the fewest faults that give the old function's answer.
+pub fn Leg.causes(self) -> List<Text> {
+  var fewest = fault_titles
+  for faults in 0..0b11111 {
+    var titles = List<Text>()
+    for position, title in fault_titles {
+      if has_fault(faults, position) { titles.push(title) }
+    }
+
+    if titles.size < fewest.size and @answer_with(faults) == @old_answer() { fewest = titles }
+  }
+
+  fewest
+}
+
+// A leg as it would be with the giver at any of a run of ratings that share a threshold.
+pub data Band { leg: Leg, heading: Text, is_today: Bool }
+
+// These are the ends of each line of a firm's schedule. Line n has the grades 2n and 2n + 1.
+const best_grades: List<Text> = ["AAA", "A-", "BBB-"]
+const worst_grades: List<Text> = ["A", "BBB"]
+
+fn Leg.rated(self, line: Int) -> Leg { Leg { ..self, giver: Firm { ..@giver, rating: line * 2 } } }
+
+pub fn Leg.bands(self) -> List<Band> {
+  lines: List<Int> = [0, 1, 2]
+  lines.chunks_by(line => @rated(line).threshold()).map(run => {
+    leg = @rated(run[0])
+    is_today = run.has(@giver.rating / 2)
+    var heading = "Collateral for {@holder.name}, threshold {leg.threshold_words()}"
+    if run.size < lines.size {
+      rest = if worst_grades.get(run[run.size - 1]) is some(worst) {
+        "to {worst}"
+      } else {
+        "or worse, or unrated"
+      }
+
+      heading.add(" with {@giver.name} rated {best_grades[run[0]]} {rest}")
+      if is_today { heading.add(" (as today)") }
+    }
+
+    Band { leg, heading, is_today }
+  })
+}
