@@ -92,6 +92,37 @@ fn check_table(printed: [Text], band: Band, probed: [Int]) {
   }
 }
 
+fn expected_example(title: Str, band: Band, exposure: Int) -> List<Text> {
+  leg = band.leg.at(exposure)
+  difference = model.dollars((leg.agreed() - leg.old_answer()).abs())
+  var lines: List<Text> = [
+    "{title}, disputed by {difference}: {leg.causes().join("; ")}",
+    band.heading,
+  ]
+  lines + ["The agreement"] + leg.agreed_rows() + ["The old function"] + leg.old_rows()
+}
+
+// Today's disputes come first. Each later example adds a cause, until they've all been shown.
+fn check_examples(printed: [List<Text>], bands: [Band], causes: [Text]) {
+  today = bands.filter(band => band.is_today and band.leg.is_disputed())
+  expect printed[..today.size]
+    == today.map(band => expected_example("Today's call", band, band.leg.exposure))
+
+  var shown = Set.of(today.flat_map(band => band.leg.causes()))
+  for example in printed[today.size..] {
+    band =
+      bands.first_where(candidate => candidate.heading == example[1]) else panic("no such heading")
+    exposure = read_cents(example[3].trim_prefix("Exposure | "))
+    expect example == expected_example("Example", band, exposure)
+
+    example_causes = band.leg.at(exposure).causes()
+    expect example_causes.any(cause => not shown.has(cause))
+    shown.extend(example_causes)
+  }
+
+  expect shown == Set.of(causes)
+}
+
 fn differs_anywhere(leg: Leg) -> Bool {
   for exposure in -reach..=reach {
     if leg.at(exposure).is_disputed() { return true }
@@ -119,7 +150,7 @@ fn check_report(deal: Deal) {
   disputed = asked.count(leg => leg.is_disputed())
   summary = if disputed == 0 { "no dispute in" } else { "disputes in {disputed} of" }
   expect verdict == ["x (USD): {summary} {asked.size} probes"]
-  expect paragraphs.all(paragraph => paragraph[0].contains(", disputed by "))
+  check_examples(paragraphs, bands, asked.flat_map(leg => leg.causes()))
 }
 
 test "the printed report matches the model" {

@@ -310,3 +310,16 @@ pub fn Leg.bands(self) -> List<Band> {
     Band { leg, heading, is_today }
   })
 }
+
+// The old function takes the threshold last, and then rounds and tests the minimum as for a
+// delivery.
+pub fn Leg.old_rows(self) -> List<Text> {
+  var lines = @unrounded_rows(false)
+  size = (@owed(false) - @held()).abs()
+  if size > 0 {
+    lines += @deal.deliveries.rows(size)
+    lines.push(minimum_row(@giver.minimum, @deal.deliveries.round(size)))
+  }
+
+  lines + ["Result | {movement_words(@old_answer())}"]
+}
