@@ -1,5 +1,6 @@
 import random
 import ./book
+import ./legacy { Legacy }
 import ./model { Band, Deal, Leg }
 
 test "a run of ratings is described by its ends" {
@@ -30,6 +31,38 @@ test "any agreement can be probed and described, and every dispute has a cause" 
   expect audit.examples(cases).is_empty() != cases.any(case => case.is_disputed())
   expect describe(agreement, cases) succeeds
   expect report.explanation(agreement) succeeds
+}
+
+// On this agreement, the old function's known faults never show.
+const plain = Agreement {
+  name: "x",
+  currency: "USD",
+  exposure: 500,
+  a: agreement.Party { name: "Alder" },
+  b: agreement.Party { name: "Birch" },
+}
+
+test "a new fault that shows only in today's call is still a dispute" {
+  Legacy.margin_calls.answer_next(:ok([7]))
+  cases = audit.cases(plain)
+  expect cases.map(case => case.is_disputed()) == [true, false]
+
+  printed = model.rows(describe(plain, cases))
+  expect printed[0].starts_with("x (USD): disputes in 1 of ")
+  expect printed[2] == "Today's call, disputed by 493.00: not a known fault"
+  expect printed.last_items(3) == ["The old function", "Result | deliver 7.00", ""]
+}
+
+test "a row doesn't blame a known fault for an answer that they don't explain" {
+  Legacy.margin_calls.answer_next(:ok([7, 8, 8]))
+  terms = plain.terms(:a)
+  probes = probe.compare(terms, [1, 1.01, 2])
+  printed = describe(plain, [Case { holder: :a, ratings: [none], terms, probes, today: none }])
+  expect model.rows(printed)[4..7] == [
+    "1.00 to 1.01 | deliver 1.00 .. deliver 1.01 | deliver 7.00 .. deliver 8.00 | not a known fault",
+    "2.00 | deliver 2.00 | deliver 8.00 | not a known fault",
+    "",
+  ]
 }
 
 // The tests below check the report as it's printed. They take only the probes' positions from the

@@ -1,4 +1,5 @@
 // These tests run the real main on a simulated machine.
+import glue
 import server/scenarios { CommandResult, run_command, write_file }
 import ./legacy { Legacy }
 
@@ -64,11 +65,41 @@ test "nothing is printed from a book with a mistake in it" with scenarios {
   })
 }
 
+test "a file that isn't a list of agreements is refused by every command" with scenarios {
+  with_book(() => {
+    write_file("book.json", each("", "7"))
+    result = run_command("{each("call", "explain", "probe")} book.json")
+    expect result.exit_code == 2 and result.stdout == ""
+    expect result.stderr.starts_with("collateral: book.json: ")
+  })
+}
+
 test "a name can't forge a line of output" with scenarios {
   with_book(() => {
     write_changed_book("Cedar Fund", `Cedar\nFund`)
     expect run_command("call book.json --agreement cedar").stdout
       == "cedar: Cedar\u{fffd}Fund delivers EUR 500,000.00 to Alder Bank\n"
+  })
+}
+
+test "nor can a name forge a line of the working or of a probe's report" with scenarios {
+  with_book(() => {
+    command = "{each("explain", "probe")} book.json"
+    line_count = run_command(command).stdout.lines().size
+    name = each("Alder Bank", "Birch Capital", "birch", "treasury", "USD")
+    write_changed_book(name, name + `\nResult`)
+    expect run_command(command).stdout.lines().size == line_count
+  })
+}
+
+test "output that's lost ends a command with 3" with scenarios {
+  with_book(() => {
+    process = scenarios.start_command(
+      "{each("call", "explain", "probe")} book.json",
+      has_piped_output: true,
+    )
+    process.close_output()
+    expect process.wait_for_exit(10s) == 3
   })
 }
 
@@ -159,6 +190,9 @@ test "probe sets out a disputed amount both ways" with scenarios {
 }
 
 test "if the old function doesn't answer, no agreement is called clean" {
-  Legacy.margin_calls.answer_next(:timed_out)
+  Legacy.margin_calls.answer_next(each(:timed_out, :failed(glue.LibraryError {
+    message: "raised",
+  })))
+
   expect probe_all(book.parse(sample)) fails Failure { code: 3, .. }
 }
