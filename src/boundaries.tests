@@ -1,5 +1,8 @@
+import random
+import ./legacy
 import ./margin { TransferTerms }
 import ./money { Rounding }
+import ./small
 
 const sample = Terms {
   order: :independent_amount_first,
@@ -15,6 +18,39 @@ test "each boundary is probed, and so is a cent to either side" {
   // function's first delivery and the agreement's.
   boundary: Money = each(0, 1000, 1200, 1330, 1450, 1650, 1700)
   expect probe_points(sample).has(boundary + cent * each(-1, 0, 1))
+}
+
+// Says which side of each boundary a calculation is on.
+fn sides(terms: Terms, exposure: Exposure, answer: Money) -> List<Bool> {
+  unrounded = terms.shortfall(exposure)
+  [
+    terms.required(exposure) == terms.required(-max_amount),
+    -unrounded >= terms.returns.minimum,
+    unrounded > 0,
+    unrounded >= terms.deliveries.minimum,
+    -answer > terms.held,
+    answer < 0,
+    answer > 0,
+  ]
+}
+
+test "a walk through every cent finds no boundary that isn't probed on both sides" {
+  set_time_limit(120s)
+  var rng = random.new(1)
+  exposures = small.exposures()
+  for _ in 0..300 {
+    terms = small.random_terms(edit rng)
+    points = probe_points(terms)
+    old_terms = Terms { ..terms, order: :independent_amount_first, returns: terms.deliveries }
+    old_answers = legacy.ask(faults.legacy_inputs(terms), exposures)
+    var last = List<Bool>()
+    for at, exposure in exposures {
+      now = sides(terms, exposure, terms.movement(exposure))
+        + sides(old_terms, exposure, old_answers[at])
+      if at > 0 and now != last { expect points.has(exposure - cent) and points.has(exposure) }
+      last = now
+    }
+  }
 }
 
 test "a leg on which nothing ever changes is probed at both extremes" {
