@@ -161,6 +161,38 @@ test "probe lists the disputes at each rating, and exits with 1" with scenarios 
   })
 }
 
+// Only a giver with a limited threshold can be disputed. Both are unlimited at today's ratings.
+fn book_with_thresholds(a: Str, b: Str) -> Text {
+  `[{"name": "x", "currency": "USD", "exposure": 0,`
+    + ` "a": {"name": "Alder", "rating": "A"}, "b": {"name": "Birch", "rating": "A"}, "steps": [`
+    + ` {"step": "threshold", "a": `
+    + a
+    + `, "b": `
+    + b
+    + `},`
+    + ` {"step": "collateral", "a": {}, "b": {}}, {"step": "minimum", "a": 250, "b": 250},`
+    + ` {"step": "rounding", "deliveries": {"direction": "up", "multiple": 100},`
+    + ` "returns": {"direction": "up", "multiple": 100}}]}]`
+}
+
+test "probe exits with 1 for a dispute at just one rating of either party" with scenarios {
+  with_book(() => {
+    clean = `{"base": "unlimited"}`
+    write_file("book.json", book_with_thresholds(clean, clean))
+    expect run_command("probe book.json").exit_code == 0
+
+    limited = each(
+      `{"base": "unlimited", "by_rating": {"AAA": 0}}`,
+      `{"base": "unlimited", "by_rating": {"BBB+": "unlimited", "BBB": 0}}`,
+      `{"base": 0, "by_rating": {"D": "unlimited"}}`,
+    )
+
+    (a, b) = each((limited, clean), (clean, limited))
+    write_file("book.json", book_with_thresholds(a, b))
+    expect run_command("probe book.json").exit_code == 1
+  })
+}
+
 test "probe sets out a disputed amount both ways" with scenarios {
   with_book(() => {
     expect run_command("probe book.json --agreement birch").stdout.contains("""
