@@ -47,6 +47,12 @@ pub data Band { floor: Rating, threshold: Threshold }
 pub data Schedule { base: Threshold = :limited(0), bands: List<Band> = [] }
 
 pub fn Band.admits(self, rating: Rating?) -> Bool {
+  // The claims on `threshold_for` use this function, so they rely on what it claims.
+  claim result == match rating {
+    some(rated) => Int(rated) <= Int(@floor)
+    none => false
+  }
+
   rating is some(rated) and rated.is_at_least(@floor)
 }
 
@@ -56,7 +62,7 @@ pub fn Schedule.threshold_for(self, rating: Rating?) -> Threshold {
   claim if @bands.any(band => band.admits(rating)) {
     any best in @bands {
       best.admits(rating) and result == best.threshold and every band in @bands {
-        if band.admits(rating) { best.floor.is_at_least(band.floor) }
+        if band.admits(rating) { Int(best.floor) <= Int(band.floor) }
       }
     }
   }
