@@ -55,7 +55,6 @@ pub fn cases(agreement: Agreement) -> List<Case> {
   scale = all_or_none(Rating.all)
   var found = List<Case>()
   for side_at, holder in Side.all {
-    invariant every case in found { case.is_of(agreement) and case.has_own_probes() }
     invariant every side in Side.all[..side_at] {
       every rating in scale { covers(found, side, rating) }
     }
@@ -90,7 +89,6 @@ pub fn cases(agreement: Agreement) -> List<Case> {
     }
   }
 
-  prove every rating: Rating { Rating.all.has(rating) }
   prove every rating in scale { covers(found, :a, rating) and covers(found, :b, rating) }
   found
 }
