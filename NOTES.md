@@ -14,6 +14,7 @@
 5. An amount that reaches the minimum is called for, rounded as the agreement declares for that kind of transfer.
 6. An exposure is reported as disputed only if the old function and the agreement really differ there, and an agreement on which they differ is never reported as clean.
 7. The printed working has the agreement's own figures, and doing what its lines say leads to its result.
+8. The threshold and the independent amount are applied in the order that the agreement declares.
 
 ## Other rules
 - Each party's collateral is worked out separately, with its own test of the minimum. So when the exposure changes sides, one party may both return and deliver.

@@ -35,24 +35,36 @@ The steps go in this order, except that the first two may be swapped. Only `coll
     Exposure                      Agreement  Old function        Why
     8,144,000.01 to 8,153,999.99  nothing    deliver 250,000.00  rounded before the minimum
 
-The two differ at every cent of a range. Where returns and deliveries are rounded differently, disputes can recur at every multiple, so only those near a boundary are listed, and the report says so. Today's call is then worked both ways if it's disputed, followed by an example of each other fault.
+The two differ at every cent of a range. "Why" gives the causes at the exposures that were probed, so a cent between two probes may have another. Where returns and deliveries are rounded differently, disputes can recur at every multiple, so only those near a boundary are listed, and the report says so. Today's call is then worked both ways if it's disputed, followed by an example of each other fault.
 
 The Python function only gives an amount. Its working and the reasons come from a copy of its known faults in src/faults.stet, and are shown only if that copy gives the same amount. Otherwise the reason is "not a known fault".
 
 ## What's proved
-For every agreement, once it has been read:
+**The calls.** These start from an agreement's decoded JSON, and stop at the transfer, before it's printed.
+- An agreement's steps are accepted just if they're in the order above, none is repeated, and one is `collateral`. Each declared term goes to its own party.
+- The threshold and the independent amount are applied in the order that the agreement declares.
 - Nobody is asked for a transfer when the unrounded amount is below their own minimum.
-- An amount that reaches the minimum is called for, rounded as a delivery or a return is, with a return cut to what's held. Picking that minimum and rounding out of the agreement is only tested.
-- A return never exceeds the discounted value held, which never exceeds the market value.
-- An ineligible asset is valued at nothing, and adding one to a party's holdings changes no transfer.
+- An amount that reaches the minimum is called for, from the right party. A delivery gets the agreement's rounding for deliveries. A return gets its rounding for returns, and is cut to what's held.
+- A return never exceeds what's held, valued by the giver's discounts, and that value never exceeds the market value.
+- An ineligible asset is valued at nothing, and changes no transfer, whichever party holds it.
 - Swapping the parties and their terms reverses each transfer without changing its amount.
-- A rating gets the threshold of the best band that it reaches, or else the base. The order of the ratings is only tested.
+- A rating gets the threshold of the best band that it reaches, and any other party gets the base. The order of the ratings is only tested.
 - A larger exposure never leaves the holder with less, and working out a transfer never overflows or crashes.
-- The two answers differ at both ends of each disputed range, and a list of probes with a dispute in it gives at least one range.
+
+**The probe.** These stop at the list of disputed ranges, before it's printed.
+- No rating of either party is left out, and each is taken with the threshold that it brings. Where its probes fall is only tested.
+- At every cent of a range that has causes, the agreement differs from the copy of the old function in src/faults.stet. That the Python function matches this copy between two probes is only tested.
+- A range that's "not a known fault" has only exposures that were probed and found to differ.
+- Every disputed probe around a boundary is in a range, and no other is. A range has the causes of all its probes, and no others.
 
 ## What's only tested
-- Reading the book, giving each party's side the right terms, and printing. An independent model checks the printed calls for 3,000 agreements, each written both ways round.
-- That a range is disputed all the way through, and that no dispute is missed except the recurring ones. On agreements of a few cents, the report is compared with the real Python function at every exposure.
-- That the known faults account for all that the Python function does. This is also checked at each probe. The probes are placed for those faults, so a new fault elsewhere could be missed.
+The model in src/model.tests works in whole cents, and shares no code with the program.
+- Decoding the JSON, and that a step which isn't declared has no effect.
+- All that's printed, and the exit codes. The model checks the calls for 3,000 agreements, each written both ways round, and each line of `explain` for 1,000. For 300, it checks the probe's verdict, each cell of its tables and each line of its worked examples.
+- That the working leads to its result. A test does what each line says, knowing nothing of the terms, for the agreement and for the old function.
+- That each boundary is probed, that no dispute is missed unless the report says that some recur, and so that an agreement is never wrongly called clean. On agreements of a few cents, the probes and ranges are compared with the real Python function at every exposure.
+- That a probe's causes are the fewest faults that give the old answer, and that today's call is probed at today's exposure and rating.
+- That the known faults account for all that the Python function does. The probes are placed for those faults, so a new fault elsewhere could be missed.
 
-Nothing is proved about the Python function. It runs in a sandbox, and the count and range of its answers are checked on every call.
+## What's checked as it runs
+Nothing is proved about the Python function. It runs in a sandbox, and the count and range of its answers are checked on every call. Each answer is also compared with the copy of its known faults, and gets no causes if they differ.
