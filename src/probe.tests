@@ -57,6 +57,22 @@ test "a range is reported whole, though its amounts vary" {
   expect ranges(terms) == [(5750.01, 5900)]
 }
 
+test "a dispute under the threshold is listed whole, though the old answer passes the agreed one" {
+  terms = Terms {
+    order: :threshold_first,
+    threshold: :limited(10_000_000),
+    independent_amount: 5_000_000,
+    held: 7_050_000,
+    deliveries: TransferTerms { rounding: Rounding { direction: :up, multiple: 10_000 } },
+    returns: TransferTerms { rounding: Rounding { direction: :nearest, multiple: 100_000 } },
+  }
+
+  // The agreement returns 2,100,000 at any exposure under the threshold. The old function's return
+  // falls from 7,050,000, and is the same only from 9,950,000 to 9,959,999.99.
+  expect ranges(terms)[..3]
+    == [(-money.max_amount, 5_000_000), (5_000_000.01, 9_949_999.99), (9_960_000, 9_999_999.99)]
+}
+
 test "nothing is inferred between answers that the known faults don't explain" {
   Legacy.margin_calls.answer_next(:ok([7, 7, 7]))
   found = disputes(compare(sample, [0, 0.01, 500]))
