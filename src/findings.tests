@@ -120,7 +120,8 @@ fn check_table(printed: [Text], band: Band, probed: [Int]) {
     if ranges.any(((low, high)) => low <= exposure <= high) {
       expect leg.is_disputed()
     } else if leg.is_disputed() {
-      expect may_recur and leg.deal.returns != leg.deal.deliveries and not probed.has(exposure)
+      rounded_alike = Leg { ..leg, deal: Deal { ..leg.deal, returns: leg.deal.deliveries } }
+      expect may_recur and rounded_alike.agreed() == leg.old_answer() and not probed.has(exposure)
     }
   }
 }

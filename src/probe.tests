@@ -80,24 +80,25 @@ test "nothing is inferred between answers that the known faults don't explain" {
   expect found.all(dispute => dispute.causes is none)
 }
 
-// This asks the real Python function about every cent.
+// This asks the real Python function about every cent. A dispute may go unlisted only if the report
+// says that rounding disputes recur, and rounding returns as deliveries would settle it.
 fn check_against_every_exposure(terms: Terms) {
   found = disputes(around_boundaries(terms))
   exposures = small.exposures()
   answers = legacy.ask(faults.legacy_inputs(terms), exposures)
+  var rounded_alike = terms
+  rounded_alike.returns.rounding = terms.deliveries.rounding
   for at, exposure in exposures {
     is_listed = found.any(dispute => dispute.covers(exposure))
     if answers[at] == terms.movement(exposure) {
       expect not is_listed
-    } else if terms.returns.rounding == terms.deliveries.rounding {
-      expect is_listed
-    } else {
-      expect is_listed or may_repeat(found)
+    } else if not is_listed {
+      expect may_repeat(found) and answers[at] == rounded_alike.movement(exposure)
     }
   }
 }
 
-test "only real disputes are listed, and none is missed unless it repeats" (drawn: SmallTerms) {
+test "only real disputes are listed, and all but those of rounding alone" (drawn: SmallTerms) {
   check_against_every_exposure(drawn.terms())
 }
 
@@ -115,6 +116,18 @@ test "both hold for evenly spread terms" {
     check_against_every_exposure(terms)
     terms.returns.rounding = terms.deliveries.rounding
     check_against_every_exposure(terms)
+  }
+}
+
+// A dispute is easiest to miss where one answer changes at every cent and the other seldom does.
+test "they hold where only one kind of transfer is rounded" {
+  set_time_limit(120s)
+  var rng = random.new(2)
+  for _ in 0..500 {
+    terms = small.random_terms(edit rng)
+    unrounded = TransferTerms { minimum: Money.units(rng.below(5)) }
+    check_against_every_exposure(Terms { ..terms, deliveries: unrounded })
+    check_against_every_exposure(Terms { ..terms, returns: unrounded })
   }
 }
 
