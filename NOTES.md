@@ -12,7 +12,7 @@
 3. An ineligible asset counts for nothing.
 4. Swapping the two parties and their terms reverses each transfer, and leaves its amount alone.
 5. An amount that reaches the minimum is called for, rounded as the agreement declares for that kind of transfer.
-6. An exposure is reported as disputed only if the old function and the agreement really differ there, and an agreement on which they differ is never reported as clean.
+6. An exposure is reported as disputed only if the old function and the agreement really differ there, and an agreement on which they differ is never reported as clean. A dispute goes unlisted only if the rounding of returns is all that's behind it, and the report says that those recur.
 7. The printed working has the agreement's own figures, and doing what its lines say leads to its result.
 8. The threshold and the independent amount are applied in the order that the agreement declares.
 

@@ -52,6 +52,7 @@ fn boundaries_with(terms: Terms, present: [Fault]) -> List<Exposure> {
   understood = faults.misread(terms, present)
   least_required = understood.required(-max_amount)
   least_moved = faults.replay(terms, -max_amount, present)
+  agreed_under_threshold = terms.movement(-max_amount)
   [
     // The threshold is passed, and the unrounded amount passes each minimum and zero.
     lowest_exposure(at => understood.required(at) > least_required),
@@ -65,6 +66,10 @@ fn boundaries_with(terms: Terms, present: [Fault]) -> List<Exposure> {
     lowest_exposure(at => faults.replay(terms, at, present) >= -terms.held),
     lowest_exposure(at => faults.replay(terms, at, present) >= 0),
     lowest_exposure(at => faults.replay(terms, at, present) > 0),
+
+    // With the threshold first, the agreement's answer stands still while the old one rises. Their
+    // dispute is in two ranges, which end either side of where the old answer passes it.
+    lowest_exposure(at => faults.replay(terms, at, present) > agreed_under_threshold),
   ].filter_map(boundary => boundary)
 }
 
