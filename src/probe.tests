@@ -73,6 +73,19 @@ test "a dispute under the threshold is listed whole, though the old answer passe
     == [(-money.max_amount, 5_000_000), (5_000_000.01, 9_949_999.99), (9_960_000, 9_999_999.99)]
 }
 
+test "a dispute that runs up to the largest threshold is listed whole" {
+  terms = Terms {
+    order: :threshold_first,
+    threshold: :limited(money.max_amount),
+    independent_amount: 5_000_000,
+    held: 0,
+    deliveries: TransferTerms {},
+    returns: TransferTerms {},
+  }
+
+  expect ranges(terms) == [(-money.max_amount, money.max_amount - cent)]
+}
+
 test "nothing is inferred between answers that the known faults don't explain" {
   Legacy.margin_calls.answer_next(:ok([7, 7, 7]))
   found = disputes(compare(sample, [0, 0.01, 500]))
