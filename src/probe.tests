@@ -93,11 +93,10 @@ test "nothing is inferred between answers that the known faults don't explain" {
   expect found.all(dispute => dispute.causes is none)
 }
 
-// This asks the real Python function about every cent. A dispute may go unlisted only if the report
-// says that rounding disputes recur, and rounding returns as deliveries would settle it.
-fn check_against_every_exposure(terms: Terms) {
+// This asks the real Python function about each exposure. A dispute may go unlisted only if the
+// report says that rounding disputes recur, and rounding returns as deliveries would settle it.
+fn check_against(terms: Terms, exposures: [Exposure]) {
   found = disputes(around_boundaries(terms))
-  exposures = small.exposures()
   answers = legacy.ask(faults.legacy_inputs(terms), exposures)
   var rounded_alike = terms
   rounded_alike.returns.rounding = terms.deliveries.rounding
@@ -110,6 +109,8 @@ fn check_against_every_exposure(terms: Terms) {
     }
   }
 }
+
+fn check_against_every_exposure(terms: Terms) { check_against(terms, small.exposures()) }
 
 test "only real disputes are listed, and all but those of rounding alone" (drawn: SmallTerms) {
   check_against_every_exposure(drawn.terms())
@@ -141,6 +142,18 @@ test "they hold where only one kind of transfer is rounded" {
     unrounded = TransferTerms { minimum: Money.units(rng.below(5)) }
     check_against_every_exposure(Terms { ..terms, deliveries: unrounded })
     check_against_every_exposure(Terms { ..terms, returns: unrounded })
+  }
+}
+
+// The boundaries move with the threshold, so some of them end up beyond the largest exposure.
+test "they hold up to the largest exposure" {
+  set_time_limit(120s)
+  var rng = random.new(3)
+  exposures = small.exposures().filter_map(exposure => Exposure.of(money.max_amount - exposure))
+  for _ in 0..500 {
+    var terms = small.random_terms(edit rng)
+    terms.threshold = :limited(money.max_amount - Money.units(rng.below(60)))
+    check_against(terms, exposures)
   }
 }
 
