@@ -48,6 +48,8 @@ fn boundaries(terms: Terms) -> List<Exposure> {
   found
 }
 
+// The largest exposure stands in for a boundary that's never reached, since a dispute that would
+// have ended at that boundary ends there.
 fn boundaries_with(terms: Terms, present: [Fault]) -> List<Exposure> {
   understood = faults.misread(terms, present)
   least_required = understood.required(-max_amount)
@@ -70,7 +72,7 @@ fn boundaries_with(terms: Terms, present: [Fault]) -> List<Exposure> {
     // With the threshold first, the agreement's answer stands still while the old one rises. Their
     // dispute is in two ranges, which end either side of where the old answer passes it.
     lowest_exposure(at => faults.replay(terms, at, present) > agreed_under_threshold),
-  ].filter_map(boundary => boundary)
+  ].map(boundary => boundary else max_amount)
 }
 
 // Neither answer falls as the exposure rises, so their sum changes whenever either of them does.
