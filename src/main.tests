@@ -2,6 +2,7 @@
 import glue
 import server/scenarios { CommandResult, run_command, write_file }
 import ./legacy { Legacy }
+import ./model
 
 const sample: [u8] = embed "../examples/book.json"
 
@@ -132,6 +133,15 @@ test "explain shows the rating, each holding and each step" with scenarios {
 
 
       """
+  })
+}
+
+test "explain shows a discount to its last place" with scenarios {
+  with_book(() => {
+    (discount, value) = each(("2.5", "1,950,000.00"), ("0.0125", "1,999,750.00"), ("100", "0.00"))
+    write_changed_book(`"treasury": 2`, `"treasury": ` + discount)
+    expect model.rows(run_command("explain book.json").stdout)
+      .has("Holds treasury worth 2,000,000.00, less {discount}% | {value}")
   })
 }
 
