@@ -5,6 +5,10 @@
 - **Did the old function know about ratings and discounts?** We assume that a clerk looked them up. It's given the threshold in force and the discounted value held, so a dispute is never about those figures.
 - **May an agreement declare rounding ahead of its minimum?** That would break rule 1, so it's refused.
 - **Is a small last balance returned?** Many real agreements waive the minimum once nothing is owed. Rule 1 has no exception, so the balance stays where it is.
+- **Should `probe` follow a rounding dispute to its end?** It stops two steps of the finer rounding from a boundary. With deliveries rounded up to 1,000 and returns down to 100,000, a row can end at 2,999.99 though its dispute goes on to 99,999.99. The report says that such disputes recur.
+- **Does "Why" have to hold for every cent of a range?** It has the causes of the range's probes. It can leave out "delivery's rounding on a return" if the two roundings happen to agree at each of them. The range and its amounts are right either way.
+- **Should a book be refused for a blank name or currency, or for two parties with one name?** It's accepted, and can print "Alder delivers USD 852.00 to Alder", which doesn't say who pays.
+- **Should `call` mention holdings that are ineligible?** A holding of "Cash" counts for nothing if the list says "cash", so a misspelling calls for the collateral again. Only `explain` shows it.
 
 ## Rules that must always hold
 1. Nobody is asked for a transfer when the unrounded amount is below their minimum.

@@ -14,7 +14,7 @@ The last one prints:
 
     birch: Birch Capital delivers USD 250,000.00 to Alder Bank
 
-Each command takes `--agreement` to pick one agreement, and then `--exposure` to replace its exposure. The exit code is 0 on success, 1 if `probe` found a dispute, 2 for a mistake in the book or the command line, and 3 if Python failed or output was lost.
+Each command takes `--agreement` to pick one agreement, and then `--exposure` to replace its exposure. The exit code is 0 on success, 1 if `probe` found a dispute, 2 for a mistake in the book or the command line or if main.foreign is missing, and 3 if Python failed or output was lost.
 
 ## The book
 A book is a JSON list of agreements, as in examples/book.json. Each has a `name`, a `currency`, two parties `a` and `b`, the `exposure` that b owes a (negative if a owes b), and its `steps`. A party has a `name`, and may have a `rating` from AAA to D and a list of the assets that it `holds` from the other party.
@@ -35,7 +35,7 @@ The steps go in this order, except that the first two may be swapped. Only `coll
     Exposure                      Agreement  Old function        Why
     8,144,000.01 to 8,153,999.99  nothing    deliver 250,000.00  rounded before the minimum
 
-The two differ at every cent of a range. "Why" gives the causes at the exposures that were probed, so a cent between two probes may have another. Where returns and deliveries are rounded differently, disputes can recur at every multiple, so only those near a boundary are listed, and the report says so. Any dispute that needs another cause is always listed. Today's call is then worked both ways if it's disputed, followed by an example of each other fault.
+The two differ at every cent of a range. "Why" gives the causes at the exposures that were probed, so a cent between two probes may have another. Where returns and deliveries are rounded differently, disputes can recur at every multiple, so only those near a boundary are listed, and the report says so. Such a dispute may go on past the ends of its row. Any dispute that needs another cause is listed. Today's call is then worked both ways if it's disputed, followed by an example of each other fault.
 
 The Python function only gives an amount. Its working and the reasons come from a copy of its known faults in src/faults.stet, and are shown only if that copy gives the same amount. Otherwise the reason is "not a known fault".
 
@@ -64,7 +64,7 @@ The model in src/model.tests works in whole cents, and shares no code with the p
 - That the working leads to its result. A test does what each line says, knowing nothing of the terms, for the agreement and for the old function.
 - That each boundary is probed, that no dispute is missed unless it's down to the rounding of returns alone and the report says that those recur, and so that an agreement is never wrongly called clean. On agreements of a few cents, the probes and ranges are compared with the real Python function at every exposure.
 - That a probe's causes are the fewest faults that give the old answer, and that today's call is probed at today's exposure and rating.
-- That the known faults account for all that the Python function does. The probes are placed for those faults, so a new fault elsewhere could be missed.
+- That the known faults account for all that the Python function does. The probes are placed for those faults, so a new fault elsewhere could be missed, and the agreement called clean.
 
 ## What's checked as it runs
 Nothing is proved about the Python function. It runs in a sandbox, and the count and range of its answers are checked on every call. Each answer is also compared with the copy of its known faults, and gets no causes if they differ.
