@@ -17,6 +17,15 @@ fn write_changed_book(before: Str, after: Str) {
   write_file("book.json", sample.replace(before, after))
 }
 
+// Alder holds 1,000,000 of cash, and is owed 50,000.
+const elm = `{"name": "elm", "currency": "USD", "exposure": 50000,`
+  + ` "a": {"name": "Alder", "holds": [{"asset": "cash", "market_value": 1000000}]},`
+  + ` "b": {"name": "Elm"}, "steps": [{"step": "collateral", "a": {}, "b": {"cash": 0}},`
+  + ` {"step": "rounding", "deliveries": {"direction": "up", "multiple": 1000},`
+  + ` "returns": {"direction": "down", "multiple": 100000}}]}`
+
+fn write_book(entries: [Text]) { write_file("book.json", "[{entries.join(", ")}]") }
+
 fn refused(message: Str) -> CommandResult {
   CommandResult { exit_code: 2, stderr: "collateral: {message}\n" }
 }
@@ -31,6 +40,30 @@ test "call prints what's due under each agreement" with scenarios {
         damson: Alder Bank delivers GBP 1,250,000.00 to Damson Securities
 
         """,
+    }
+  })
+}
+
+test "call warns of a holding that counts for nothing because it's misspelled" with scenarios {
+  with_book(() => {
+    write_book([elm.replace("50000", "1000000").replace(`"asset": "cash"`, `"asset": "Cash"`)])
+    expect run_command("call book.json") == CommandResult {
+      stdout: "elm: Elm delivers USD 1,000,000.00 to Alder\n",
+      stderr: "collateral: elm: Alder holds Cash worth USD 1,000,000.00, which is ineligible\n",
+    }
+  })
+}
+
+test "call warns of what the giver may not give, even if no transfer is due" with scenarios {
+  with_book(() => {
+    fir = `{"name": "fir", "currency": "GBP", "exposure": -97000, "a": {"name": "Alder"},`
+      + ` "b": {"name": "Fir", "holds": [{"asset": "gilt", "market_value": 100000},`
+      + ` {"asset": "equity", "market_value": 40000}]},`
+      + ` "steps": [{"step": "collateral", "a": {"gilt": 3}, "b": {"equity": 15}}]}`
+    write_book([elm, fir])
+    expect run_command("call book.json") == CommandResult {
+      stdout: "elm: Alder returns USD 900,000.00 to Elm\nfir: no transfer\n",
+      stderr: "collateral: fir: Fir holds equity worth GBP 40,000.00, which is ineligible\n",
     }
   })
 }
