@@ -8,7 +8,6 @@
 - **Should `probe` follow a rounding dispute to its end?** It stops two steps of the finer rounding from a boundary. With deliveries rounded up to 1,000 and returns down to 100,000, a row can end at 2,999.99 though its dispute goes on to 99,999.99. The report says that such disputes recur.
 - **Does "Why" have to hold for every cent of a range?** It has the causes of the range's probes. It can leave out "delivery's rounding on a return" if the two roundings happen to agree at each of them. The range and its amounts are right either way.
 - **Should a book be refused for a blank name or currency, or for two parties with one name?** It's accepted, and can print "Alder delivers USD 852.00 to Alder", which doesn't say who pays.
-- **Should `call` mention holdings that are ineligible?** A holding of "Cash" counts for nothing if the list says "cash", so a misspelling calls for the collateral again. Only `explain` shows it.
 
 ## Rules that must always hold
 1. Nobody is asked for a transfer when the unrounded amount is below their minimum.
@@ -19,6 +18,7 @@
 6. An exposure is reported as disputed only if the old function and the agreement really differ there, and an agreement on which they differ is never reported as clean. A dispute goes unlisted only if the rounding of returns is all that's behind it, and the report says that those recur.
 7. The printed working has the agreement's own figures, and doing what its lines say leads to its result.
 8. The threshold and the independent amount are applied in the order that the agreement declares.
+9. `call` warns once of each ineligible holding that's worth anything, and of no other.
 
 ## Other rules
 - Each party's collateral is worked out separately, with its own test of the minimum. So when the exposure changes sides, one party may both return and deliver.

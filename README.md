@@ -14,6 +14,10 @@ The last one prints:
 
     birch: Birch Capital delivers USD 250,000.00 to Alder Bank
 
+`call` also warns on standard error of each ineligible holding with a market value above zero, whether or not a transfer is due. An asset with a discount of 100% is eligible. The warnings come in the book's order, with a's holdings before b's, and don't change the exit code. Here there's one:
+
+    collateral: birch: Alder Bank holds equity worth USD 500,000.00, which is ineligible
+
 Each command takes `--agreement` to pick one agreement, and then `--exposure` to replace its exposure. The exit code is 0 on success, 1 if `probe` found a dispute, 2 for a mistake in the book or the command line or if main.foreign is missing, and 3 if Python failed or output was lost.
 
 ## The book
@@ -47,6 +51,7 @@ The Python function only gives an amount. Its working and the reasons come from 
 - An amount that reaches the minimum is called for, from the right party. A delivery gets the agreement's rounding for deliveries. A return gets its rounding for returns, and is cut to what's held.
 - A return never exceeds what's held, valued by the giver's discounts, and that value never exceeds the market value.
 - An ineligible asset is valued at nothing, and changes no transfer, whichever party holds it.
+- The holdings that are picked for a warning are the ineligible ones with a market value, and they add up to all the market value that's ineligible. Their order, and that `call` prints each once, are only tested.
 - Swapping the parties and their terms reverses each transfer without changing its amount.
 - A rating gets the threshold of the best band that it reaches, and any other party gets the base. The order of the ratings is only tested.
 - A larger exposure never leaves the holder with less, and working out a transfer never overflows or crashes.

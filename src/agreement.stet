@@ -144,6 +144,30 @@ pub fn Agreement.transfer(self, holder: Side) -> Transfer? {
   none
 }
 
+// Returns this party's holdings that have a market value but are ineligible, in the book's order.
+pub fn Agreement.ignored_holdings(self, holder: Side) -> List<Holding> {
+  spec leg = @declared(holder)
+
+  // Nothing that's eligible or worthless is listed.
+  claim every holding in result {
+    leg.holder.holds.has(holding)
+      and holding.market_value > 0
+      and not leg.giver.may_give.has(holding.asset)
+  }
+
+  // Every cent of market value is either eligible or listed.
+  claim market_cents(result) + market_cents(eligible(leg.holder.holds, leg.giver))
+    == market_cents(leg.holder.holds)
+
+  discounts = @party(holder.other()).may_give
+  @party(holder).holds
+    .filter(holding => holding.market_value > 0 and not discounts.has(holding.asset))
+}
+
+spec fn market_cents(holdings: [Holding]) -> Int {
+  holdings.sum(holding => holding.market_value.units)
+}
+
 // Swapping the two parties and their terms reverses the direction without changing the amount.
 pub proof fn swapping_reverses_direction(original: Agreement, swapped: Agreement, holder: Side) {
   require identical(swapped, Agreement {

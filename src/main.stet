@@ -71,6 +71,7 @@ fn probe_all(agreements: [Agreement]) -> Bool {
 fn run(command: Command) -> u8 {
   match command {
     :call(file, selection) => for agreement in load(file, selection) {
+      for warning in report.warnings(agreement) { io.print_error("collateral: {warning}") }
       print(report.calls(agreement))
     }
     :explain(file, selection) => for agreement in load(file, selection) {

@@ -40,6 +40,7 @@ test "call prints what's due under each agreement" with scenarios {
         damson: Alder Bank delivers GBP 1,250,000.00 to Damson Securities
 
         """,
+      stderr: "collateral: birch: Alder Bank holds equity worth USD 500,000.00, which is ineligible\n",
     }
   })
 }

@@ -33,6 +33,16 @@ pub fn calls(agreement: Agreement) -> Text {
   out
 }
 
+// Returns a line, without its line break, for each holding that the calls ignore.
+pub fn warnings(agreement: Agreement) -> List<Text> {
+  Side.all.flat_map(holder => agreement.ignored_holdings(holder).map(holding => {
+    printf.replace_control_chars(
+      "{agreement.name}: {agreement.party(holder).name} holds {holding.asset} "
+        + "worth {agreement.currency} {figure(holding.market_value)}, which is ineligible"
+    )
+  }))
+}
+
 // Returns the working for both legs, to follow an agreement's calls.
 pub fn explanation(agreement: Agreement) -> Text {
   var out = ""

@@ -29,11 +29,11 @@ def agreement(name, exposure, threshold, holds, minimum, multiple):
     }
 
 
-def run(command, agreements, exit_code):
+def run(command, agreements, exit_code, warnings=""):
     with open("book.json", "w") as file:
         json.dump(agreements, file)
     done = subprocess.run([os.environ["PROGRAM"], command, "book.json"], capture_output=True, text=True)
-    assert (done.returncode, done.stderr) == (exit_code, ""), (done.returncode, done.stderr)
+    assert (done.returncode, done.stderr) == (exit_code, warnings), (done.returncode, done.stderr[:1000])
     assert "not a known fault" not in done.stdout
     return done.stdout
 
@@ -52,6 +52,14 @@ book = [
 assert run("call", book, 0).count(": no transfer\n") == AGREEMENTS
 assert run("explain", book, 0).count("Minimum, which isn't met") == AGREEMENTS
 assert run("probe", book, 1).count("Today's call, disputed by 250,000.00") == AGREEMENTS
+
+# No warning is dropped, however many there are, or cut short, however long it is.
+assets = [f"bond{n}" for n in range(100_000)] + ["x" * 100_000]
+ignored = agreement("ignored", 0, {"base": 0}, [{"asset": asset, "market_value": 1} for asset in assets], 0, 1)
+warnings = "".join(
+    f"collateral: ignored: Alder holds {asset} worth USD 1.00, which is ineligible\n" for asset in assets
+)
+assert run("call", [ignored], 0, warnings) == "ignored: no transfer\n"
 
 extremes = [
     agreement("owed", LARGEST, {"base": 0}, [], LARGEST, LARGEST - 1),
