@@ -158,6 +158,25 @@ test "nothing is printed from a book with a mistake in it" with scenarios {
   })
 }
 
+// Every command refuses the book, even if it's asked only for the sound agreement.
+fn check_refused_whole(entry: Str, message: Str) {
+  with_book(() => {
+    write_book([elm.replace(`"elm"`, `"fir"`), entry])
+    expect run_command("{each("call", "explain", "probe")} book.json {each("", "--agreement fir")}")
+      == refused("book.json: {message}")
+  })
+}
+
+test "a book with a blank name or currency is refused" with scenarios {
+  (name, field) = each(("elm", "name"), ("USD", "currency"), ("Alder", "a.name"), ("Elm", "b.name"))
+  blank = each("", ` \t`, `\u00a0\u3000`)
+  check_refused_whole(elm.replace(name, blank), "\"[1].{field}\": can't be blank")
+}
+
+test "a book is refused if an agreement's parties have one name" with scenarios {
+  check_refused_whole(elm.replace("Elm", "Alder"), "elm: both parties have the same name")
+}
+
 test "a file that isn't a list of agreements is refused by every command" with scenarios {
   with_book(() => {
     write_file("book.json", each("", "7"))
