@@ -1,4 +1,5 @@
 // An agreement between two parties, and the transfers that it calls for.
+import printf
 import ./collateral { Discounts, Holding, Holdings }
 import ./margin { Order, Terms, TransferTerms }
 import ./money { Amount, Exposure, Money, Rounding }
@@ -11,8 +12,15 @@ pub table Side.other(self) -> Side {
   :b => :a
 }
 
+pub type Name = Text where not it.is_blank(), "can't be blank"
+
+// Every control character is printed as the same mark, so that can't be all that tells names apart.
+pub fn print_alike(first: Str, second: Str) -> Bool {
+  printf.replace_control_chars(first) == printf.replace_control_chars(second)
+}
+
 pub data Party {
-  name: Text,
+  name: Name,
   rating: Rating? = none,
   holds: Holdings = [],  // The other party handed these over.
   independent_amount: Amount = 0,
@@ -22,15 +30,15 @@ pub data Party {
 }
 
 pub data Agreement {
-  name: Text,
-  currency: Text,
+  name: Name,
+  currency: Name,
   exposure: Exposure,  // This is what b owes a today.
   a: Party,
   b: Party,
   order: Order = :independent_amount_first,
   delivery_rounding: Rounding = money.no_rounding,
   return_rounding: Rounding = money.no_rounding,
-}
+} where not print_alike(a.name, b.name)
 
 pub table Kind | verb: Str {
   deliver      | "delivers"

@@ -43,3 +43,28 @@ test "every line of the printed working matches the model's" {
     expect model.rows(explanation(book.parse(deal.book())[0])) == expected + [""]
   }
 }
+
+// Each name as it's written in a book and as it's printed. A blank one mustn't be printed at all.
+const names: List<(Text, Text?)> = [
+  ("", none),
+  (` \t\u2003\u200b`, none),
+  ("Alder", "Alder"),
+  (`\u0041lder`, "Alder"),
+  ("alder", "alder"),
+  ("Alder ", "Alder "),
+  (`Alder\n`, "Alder\u{fffd}"),
+  (`Alder\t`, "Alder\u{fffd}"),
+]
+
+test "a call names its agreement, its currency and two different parties, or its book is refused" {
+  (name, currency, a, b) = (each(names), each(names), each(names), each(names))
+  source = "[\{'name': '{name.0}', 'currency': '{currency.0}', 'exposure': 1, "
+    + "'a': \{'name': '{a.0}'}, 'b': \{'name': '{b.0}'}, "
+    + "'steps': [\{'step': 'collateral', 'a': \{}, 'b': \{}}]}]"
+  text = source.replace("'", `"`)
+  match (name.1, currency.1, a.1, b.1) {
+    (some(title), some(unit), some(holder), some(giver)) if holder != giver =>
+      expect calls(book.parse(text)[0]) == "{title}: {giver} delivers {unit} 1.00 to {holder}\n"
+    else => expect book.parse(text) fails book.Invalid { .. }
+  }
+}
