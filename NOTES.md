@@ -7,7 +7,6 @@
 - **Is a small last balance returned?** Many real agreements waive the minimum once nothing is owed. Rule 1 has no exception, so the balance stays where it is.
 - **Should `probe` follow a rounding dispute to its end?** It stops two steps of the finer rounding from a boundary. With deliveries rounded up to 1,000 and returns down to 100,000, a row can end at 2,999.99 though its dispute goes on to 99,999.99. The report says that such disputes recur.
 - **Does "Why" have to hold for every cent of a range?** It has the causes of the range's probes. It can leave out "delivery's rounding on a return" if the two roundings happen to agree at each of them. The range and its amounts are right either way.
-- **Should a book be refused for a blank name or currency, or for two parties with one name?** It's accepted, and can print "Alder delivers USD 852.00 to Alder", which doesn't say who pays.
 
 ## Rules that must always hold
 1. Nobody is asked for a transfer when the unrounded amount is below their minimum.
@@ -19,6 +18,7 @@
 7. The printed working has the agreement's own figures, and doing what its lines say leads to its result.
 8. The threshold and the independent amount are applied in the order that the agreement declares.
 9. `call` warns once of each ineligible holding that's worth anything, and of no other.
+10. Every printed transfer names its agreement, its currency and two different parties.
 
 ## Other rules
 - Each party's collateral is worked out separately, with its own test of the minimum. So when the exposure changes sides, one party may both return and deliver.
@@ -30,4 +30,6 @@
 - A party has one rating, on the scale of S&P and Fitch. An unrated party gets the base threshold.
 - All of an agreement's figures are in its one currency, with at most two decimal places, and a discount has at most four. More are refused, and never rounded.
 - No figure, nor the total of a party's holdings, may exceed 1,000,000,000,000,000, so that no sum can overflow. In a probe, "up to" and "from" reach that limit.
+- A name that has only white space and zero-width characters is blank.
+- Two parties have the same name if it's printed the same, and every control character is printed as U+FFFD. Names that differ in case or spacing are different.
 - A book with any mistake is refused whole. That includes an unknown field, a repeated step and two agreements with one name.

@@ -21,7 +21,7 @@ The last one prints:
 Each command takes `--agreement` to pick one agreement, and then `--exposure` to replace its exposure. The exit code is 0 on success, 1 if `probe` found a dispute, 2 for a mistake in the book or the command line or if main.foreign is missing, and 3 if Python failed or output was lost.
 
 ## The book
-A book is a JSON list of agreements, as in examples/book.json. Each has a `name`, a `currency`, two parties `a` and `b`, the `exposure` that b owes a (negative if a owes b), and its `steps`. A party has a `name`, and may have a `rating` from AAA to D and a list of the assets that it `holds` from the other party.
+A book is a JSON list of agreements, as in examples/book.json. Each has a `name`, a `currency`, two parties `a` and `b`, the `exposure` that b owes a (negative if a owes b), and its `steps`. A party has a `name`, and may have a `rating` from AAA to D and a list of the assets that it `holds` from the other party. A book is refused whole if an agreement's name, its currency or a party's name is blank, or if an agreement's two parties have the same name. One party may be in many agreements.
 
 The steps go in this order, except that the first two may be swapped. Only `collateral` is required. All but `rounding` give a term for `a` and one for `b`.
 
@@ -45,7 +45,7 @@ The Python function only gives an amount. Its working and the reasons come from 
 
 ## What's proved
 **The calls.** These start from an agreement's decoded JSON, and stop at the transfer, before it's printed.
-- An agreement's steps are accepted just if they're in the order above, none is repeated, and one is `collateral`. Each declared term goes to its own party.
+- An agreement is accepted just if its parties' names aren't printed alike, its steps are in the order above, none is repeated, and one is `collateral`. It keeps its name and its currency, and each declared term goes to its own party.
 - The threshold and the independent amount are applied in the order that the agreement declares.
 - Nobody is asked for a transfer when the unrounded amount is below their own minimum.
 - An amount that reaches the minimum is called for, from the right party. A delivery gets the agreement's rounding for deliveries. A return gets its rounding for returns, and is cut to what's held.
@@ -64,7 +64,7 @@ The Python function only gives an amount. Its working and the reasons come from 
 
 ## What's only tested
 The model in src/model.tests works in whole cents, and shares no code with the program.
-- Decoding the JSON, and that a step which isn't declared has no effect.
+- Decoding the JSON, which refuses blank names, and that a step which isn't declared has no effect.
 - All that's printed, and the exit codes. The model checks the calls for 3,000 agreements, each written both ways round, and each line of `explain` for 1,000. For 300, it checks the probe's verdict, each cell of its tables and each line of its worked examples.
 - That the working leads to its result. A test does what each line says, knowing nothing of the terms, for the agreement and for the old function.
 - That each boundary is probed, that no dispute is missed unless it's down to the rounding of returns alone and the report says that those recur, and so that an agreement is never wrongly called clean. On agreements of a few cents, the probes and ranges are compared with the real Python function at every exposure.

@@ -1,21 +1,21 @@
 // Reads a book, which is a JSON list of agreements that each declare their steps.
 import json { Json }
-import ./agreement { Agreement, Party }
+import ./agreement { Agreement, Name, Party, print_alike }
 import ./collateral { Discounts, Holdings }
 import ./margin { Threshold }
 import ./money { Amount, Exposure, Rounding }
 import ./ratings { Band, Rating, Schedule }
 
 data Entry is Json {
-  name: Text,
-  currency: Text,
+  name: Name,
+  currency: Name,
   exposure: Exposure,
   a: PartyEntry,
   b: PartyEntry,
   steps: List<Step>,
 }
 
-data PartyEntry { name: Text, rating: Rating?, holds: Holdings = [] }
+data PartyEntry { name: Name, rating: Rating?, holds: Holdings = [] }
 
 type Step =
   | independent_amount(Amounts)
@@ -124,7 +124,15 @@ spec fn has_terms_of(agreement: Agreement, step: Step) -> Bool {
 
 // A step that isn't declared has no effect.
 fn Entry.agreement(self) -> Agreement {
-  claim succeeds == (are_in_order(@steps) and @steps.any(step => step is :collateral(_)))
+  claim succeeds
+    == (are_in_order(@steps)
+      and @steps.any(step => step is :collateral(_))
+      and not print_alike(@a.name, @b.name))
+
+  // A call can always say what it's for, in which currency, and who pays whom.
+  claim if succeeds {
+    result.name == @name and result.currency == @currency and result.a.name != result.b.name
+  }
 
   // The threshold is worked out first just if it's declared ahead of an independent amount.
   claim if succeeds {
@@ -144,6 +152,7 @@ fn Entry.agreement(self) -> Agreement {
   }
 
   @check_steps()
+  if print_alike(@a.name, @b.name) { fail @invalid("both parties have the same name") }
 
   var agreement = Agreement {
     name: @name,
