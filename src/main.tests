@@ -282,6 +282,48 @@ test "probe lists the disputes at each rating, and exits with 1" with scenarios 
   })
 }
 
+test "probe says that a rounding dispute can go on past the end of its row" with scenarios {
+  with_book(() => {
+    // The first row's dispute goes on to 99,999.99.
+    write_book([elm])
+    result = run_command("probe book.json")
+    expect result.exit_code == 1 and result.stderr == ""
+    expect result.stdout == """
+      elm (USD): disputes in 22 of 45 probes
+
+        Collateral for Alder, threshold 0.00
+          Exposure                  Agreement          Old function                              Why
+          0.01 to 2,999.99          return 900,000.00  return 1,000,000.00 .. return 998,000.00  delivery's rounding on a return
+          899,000.00 to 899,999.99  return 100,000.00  return 101,000.00                         delivery's rounding on a return
+          900,000.01 to 999,999.99  nothing            return 100,000.00 .. return 1,000.00      delivery's rounding on a return
+          Rounding disputes can recur at every multiple, and can go on past the ends of a row. These are the ones near a boundary.
+
+        Today's call, disputed by 50,000.00: delivery's rounding on a return
+        Collateral for Alder, threshold 0.00
+          The agreement
+            Exposure                                          50,000.00
+            Less the threshold, stopping at zero                   0.00
+            Collateral required                               50,000.00
+            Less the value held                            1,000,000.00
+            Unrounded amount                                -950,000.00
+            Minimum, which is met                                  0.00
+            Rounded down to a multiple of 100,000.00         900,000.00
+            Result                                    return 900,000.00
+          The old function
+            Exposure                                      50,000.00
+            Less the threshold, stopping at zero               0.00
+            Collateral required                           50,000.00
+            Less the value held                        1,000,000.00
+            Unrounded amount                            -950,000.00
+            Rounded up to a multiple of 1,000.00         950,000.00
+            Minimum, which is met                              0.00
+            Result                                return 950,000.00
+
+
+      """
+  })
+}
+
 // Only a giver with a limited threshold can be disputed. Both are unlimited at today's ratings.
 fn book_with_thresholds(a: Str, b: Str) -> Text {
   `[{"name": "x", "currency": "USD", "exposure": 0,`
