@@ -122,6 +122,11 @@ fn check_table(printed: [Text], band: Band, probed: [Int]) {
     } else if leg.is_disputed() {
       rounded_alike = Leg { ..leg, deal: Deal { ..leg.deal, returns: leg.deal.deliveries } }
       expect may_recur and rounded_alike.agreed() == leg.old_answer() and not probed.has(exposure)
+
+      // A reader takes the cent beside a row to be agreed, unless the report says otherwise.
+      if ranges.any(((low, high)) => exposure == low - 1 or exposure == high + 1) {
+        expect printed[printed.size - 1].contains("can go on past the ends of a row")
+      }
     }
   }
 }
