@@ -5,7 +5,6 @@
 - **Did the old function know about ratings and discounts?** We assume that a clerk looked them up. It's given the threshold in force and the discounted value held, so a dispute is never about those figures.
 - **May an agreement declare rounding ahead of its minimum?** That would break rule 1, so it's refused.
 - **Is a small last balance returned?** Many real agreements waive the minimum once nothing is owed. Rule 1 has no exception, so the balance stays where it is.
-- **Should `probe` follow a rounding dispute to its end?** It stops two steps of the finer rounding from a boundary. With deliveries rounded up to 1,000 and returns down to 100,000, a row can end at 2,999.99 though its dispute goes on to 99,999.99. The report says that such disputes recur.
 - **Does "Why" have to hold for every cent of a range?** It has the causes of the range's probes. It can leave out "delivery's rounding on a return" if the two roundings happen to agree at each of them. The range and its amounts are right either way.
 
 ## Rules that must always hold
@@ -14,7 +13,7 @@
 3. An ineligible asset counts for nothing.
 4. Swapping the two parties and their terms reverses each transfer, and leaves its amount alone.
 5. An amount that reaches the minimum is called for, rounded as the agreement declares for that kind of transfer.
-6. An exposure is reported as disputed only if the old function and the agreement really differ there, and an agreement on which they differ is never reported as clean. A dispute goes unlisted only if the rounding of returns is all that's behind it, and the report says that those recur.
+6. An exposure is reported as disputed only if the old function and the agreement really differ there, and an agreement on which they differ is never reported as clean. A dispute goes unlisted only if the rounding of returns is all that's behind it, and the report says that those recur and can go on past the ends of a row.
 7. The printed working has the agreement's own figures, and doing what its lines say leads to its result.
 8. The threshold and the independent amount are applied in the order that the agreement declares.
 9. `call` warns once of each ineligible holding that's worth anything, and of no other.

@@ -39,7 +39,7 @@ The steps go in this order, except that the first two may be swapped. Only `coll
     Exposure                      Agreement  Old function        Why
     8,144,000.01 to 8,153,999.99  nothing    deliver 250,000.00  rounded before the minimum
 
-The two differ at every cent of a range. "Why" gives the causes at the exposures that were probed, so a cent between two probes may have another. Where returns and deliveries are rounded differently, disputes can recur at every multiple, so only those near a boundary are listed, and the report says so. Such a dispute may go on past the ends of its row. Any dispute that needs another cause is listed. Today's call is then worked both ways if it's disputed, followed by an example of each other fault.
+The two differ at every cent of a range. "Why" gives the causes at the exposures that were probed, so a cent between two probes may have another. Where returns and deliveries are rounded differently, disputes can recur at every multiple, so only those near a boundary are listed, and one may go on past the ends of its row. The report says both. Any dispute that needs another cause is listed. Today's call is then worked both ways if it's disputed, followed by an example of each other fault.
 
 The Python function only gives an amount. Its working and the reasons come from a copy of its known faults in src/faults.stet, and are shown only if that copy gives the same amount. Otherwise the reason is "not a known fault".
 
@@ -67,7 +67,7 @@ The model in src/model.tests works in whole cents, and shares no code with the p
 - Decoding the JSON, which refuses blank names, and that a step which isn't declared has no effect.
 - All that's printed, and the exit codes. The model checks the calls for 3,000 agreements, each written both ways round, and each line of `explain` for 1,000. For 300, it checks the probe's verdict, each cell of its tables and each line of its worked examples.
 - That the working leads to its result. A test does what each line says, knowing nothing of the terms, for the agreement and for the old function.
-- That each boundary is probed, that no dispute is missed unless it's down to the rounding of returns alone and the report says that those recur, and so that an agreement is never wrongly called clean. On agreements of a few cents, the probes and ranges are compared with the real Python function at every exposure.
+- That each boundary is probed, that no dispute is missed unless it's down to the rounding of returns alone and the report says that those recur and can go on past a row, and so that an agreement is never wrongly called clean. On agreements of a few cents, the probes and ranges are compared with the real Python function at every exposure.
 - That a probe's causes are the fewest faults that give the old answer, and that today's call is probed at today's exposure and rating.
 - That the known faults account for all that the Python function does. The probes are placed for those faults, so a new fault elsewhere could be missed, and the agreement called clean.
 

@@ -69,7 +69,8 @@ fn add_disputes(edit out: Text, agreement: Agreement, case: Case) {
   add_table(edit out, "    ", rows, [])
   if probe.may_repeat(disputes) {
     out.add(
-      "    Rounding disputes can recur at every multiple. These are the ones near a boundary.\n"
+      "    Rounding disputes can recur at every multiple, and can go on past the ends of a row. "
+        + "These are the ones near a boundary.\n"
     )
   }
 }

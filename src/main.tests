@@ -275,7 +275,7 @@ test "probe lists the disputes at each rating, and exits with 1" with scenarios 
         "8,144,000.01 to 8,153,999.99 nothing deliver 250,000.00 rounded before the minimum",
         "Collateral for Alder Bank, threshold 0.00 with Birch Capital rated BBB+ or worse, or unrated",
         "3,144,000.01 to 3,153,999.99 nothing deliver 250,000.00 rounded before the minimum",
-        "Rounding disputes can recur at every multiple. These are the ones near a boundary.",
+        "Rounding disputes can recur at every multiple, and can go on past the ends of a row. These are the ones near a boundary.",
         "up to 999,999.99 deliver 500,000.00 nothing .. deliver 499,999.99 threshold after the independent amount",
       )
     )
