@@ -150,6 +150,22 @@ test "a wrong command line is refused" with scenarios {
   })
 }
 
+// The exposure is given on the command line, and then in the book.
+fn check_refused_with_range(exposure: Str) {
+  with_book(() => {
+    from_option = run_command("call book.json --agreement birch --exposure {exposure}")
+    write_book([elm.replace("50000", exposure)])
+    for result in [from_option, run_command("call book.json")] {
+      expect result.exit_code == 2 and result.stdout == "" and result.stderr.contains("exposure")
+      expect result.stderr.contains("must be -1000000000000000 to 1000000000000000")
+    }
+  })
+}
+
+test "an exposure that's just over the limit is refused with the range" with scenarios {
+  check_refused_with_range(each("1000000000000000.01", "-1000000000000000.01", "-1000000000000001"))
+}
+
 test "nothing is printed from a book with a mistake in it" with scenarios {
   with_book(() => {
     write_changed_book(`"gilt": 3`, `"gilt": 103`)
