@@ -109,6 +109,22 @@ test "a term that's out of range, inexact or misspelled is refused, and the mess
   expect refusal(full_book().replace(good, bad)).starts_with(place)
 }
 
+test "any figure that's out of range is refused with its range" {
+  (field, good, range) = each(
+    ("exposure", "-9.99", "-1000000000000000 to 1000000000000000"),
+    ("market_value", "10", "0 to 1000000000000000"),
+    ("a", "1", "0 to 1000000000000000"),
+    ("base", "3", "0 to 1000000000000000"),
+    ("A-", "4.50", "0 to 1000000000000000"),
+    ("bond", "2.5", "0 to 100"),
+    ("a", "5", "0 to 1000000000000000"),
+    ("multiple", "7", "0.01 to 1000000000000000"),
+  )
+
+  bad = each("-1000000000000000.01", "1000000000000000.01")
+  expect refusal(full_book().replace("\"{field}\": {good}", "\"{field}\": {bad}")).contains(range)
+}
+
 test "a damaged book never causes a panic" (position: u16, new_byte: u8?) {
   var source = full_book().into_bytes()
   at = Int(position) % source.size

@@ -166,6 +166,20 @@ test "an exposure that's just over the limit is refused with the range" with sce
   check_refused_with_range(each("1000000000000000.01", "-1000000000000000.01", "-1000000000000001"))
 }
 
+test "so is one of any length, even if it's too long to be read as money" with scenarios {
+  check_refused_with_range("{each("", "-")}{"9".repeat(each(16..=40))}")
+}
+
+test "an exposure at the limit is accepted" with scenarios {
+  with_book(() => {
+    exposure = each("1000000000000000", "-1000000000000000.00")
+    write_book([elm.replace("50000", exposure)])
+    expect run_command(
+      "call book.json {each("", "--agreement elm --exposure {exposure}")}"
+    ).exit_code == 0
+  })
+}
+
 test "nothing is printed from a book with a mistake in it" with scenarios {
   with_book(() => {
     write_changed_book(`"gilt": 3`, `"gilt": 103`)
