@@ -28,7 +28,7 @@
 - An asset is eligible only if the giver's list has exactly its name.
 - A party has one rating, on the scale of S&P and Fitch. An unrated party gets the base threshold.
 - All of an agreement's figures are in its one currency, with at most two decimal places, and a discount has at most four. More are refused, and never rounded.
-- No figure, nor the total of a party's holdings, may exceed 1,000,000,000,000,000, so that no sum can overflow. In a probe, "up to" and "from" reach that limit.
+- No figure, nor the total of a party's holdings, may exceed 1,000,000,000,000,000, so that no sum can overflow. In a probe, "up to" and "from" reach that limit. An exposure that's over it is refused with its range.
 - A name that has only white space and zero-width characters is blank.
 - Two parties have the same name if it's printed the same, and every control character is printed as U+FFFD. Names that differ in case or spacing are different.
 - A book with any mistake is refused whole. That includes an unknown field, a repeated step and two agreements with one name.

@@ -54,6 +54,10 @@ pub data Invalid { place: Text, reason: LogLine }
 
 pub fn parse(source: [u8]) -> List<Agreement> {
   entries = json.decode_strict<List<Entry>>(source) catch e {
+    if e.path.cut('.').1 == "exposure" and "{e.reason}" == "is out of range" {
+      fail Invalid { place: e.path, reason: money.exposure_misfit }
+    }
+
     fail Invalid { place: e.path, reason: e.reason }
   }
 

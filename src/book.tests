@@ -121,7 +121,7 @@ test "any figure that's out of range is refused with its range" {
     ("multiple", "7", "0.01 to 1000000000000000"),
   )
 
-  bad = each("-1000000000000000.01", "1000000000000000.01")
+  bad = each("-", "") + if field == "bond" { "100.0001" } else { "1000000000000000.01" }
   expect refusal(full_book().replace("\"{field}\": {good}", "\"{field}\": {bad}")).contains(range)
 }
 

@@ -84,6 +84,14 @@ fn run(command: Command) -> u8 {
 }
 
 fn main() -> u8 {
-  command = cli.read<Command>("collateral") catch e { return cli.report(e) }
+  command = cli.read<Command>("collateral") catch e {
+    // For a number that's too long for Money, cli would only blame its decimal places.
+    if e.reason is :invalid and "{e.name}" == "--exposure" {
+      return cli.report(cli.invalid("collateral", "--exposure {money.exposure_misfit}"))
+    }
+
+    return cli.report(e)
+  }
+
   run(command) catch failure { io.report(failure.code, "collateral: {failure.message}") }
 }

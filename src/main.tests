@@ -143,7 +143,8 @@ test "a wrong command line is refused" with scenarios {
     expect run_command("call none.json") == refused(`"none.json": no such file or folder`)
     expect run_command("call book.json --agreement elm")
       == refused("book.json: no agreement is named elm")
-    expect run_command("call book.json --exposure 5").exit_code == 2
+    expect run_command("call book.json --exposure 5")
+      == refused("--exposure needs --agreement (see --help)")
     expect run_command("call book.json --agreement birch --exposure 0.001").exit_code == 2
     expect run_command("call book.json --agreement birch --exposure 2000000000000000").exit_code
       == 2
@@ -154,6 +155,7 @@ test "a wrong command line is refused" with scenarios {
 fn check_refused_with_range(exposure: Str) {
   with_book(() => {
     from_option = run_command("call book.json --agreement birch --exposure {exposure}")
+    expect from_option.stderr.starts_with("collateral: --exposure must be ")
     write_book([elm.replace("50000", exposure)])
     for result in [from_option, run_command("call book.json")] {
       expect result.exit_code == 2 and result.stdout == "" and result.stderr.contains("exposure")

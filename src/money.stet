@@ -10,7 +10,12 @@ pub const cent: Money = 0.01
 pub type Amount = Money where 0 <= it <= max_amount
 
 // What one party is owed by the other. It's negative if that party is the one who owes.
-pub type Exposure = Money where -max_amount <= it <= max_amount
+pub type Exposure = Money
+  where -max_amount <= it <= max_amount, "must be -1000000000000000 to 1000000000000000"
+
+// This is said of a number that doesn't fit in Money, and so never gets as far as that test.
+pub const exposure_misfit: LogLine =
+  "must be -1000000000000000 to 1000000000000000, with at most 2 decimal places"
 
 // A figure that's worked out from a few of those.
 pub type Balance = Money where -max_amount * 4 <= it <= max_amount * 4
