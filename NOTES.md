@@ -1,25 +1,19 @@
 # Notes
 
-## Open questions about the spec
-- **The documentation unit's Python function wasn't supplied.** legacy/margin_call.py is written from SPEC.md's description of it. "Treats deliveries and returns alike" is read as: a return gets a delivery's minimum and rounding, and isn't limited to what is held. It also has one fixed order, with the independent amounts ahead of the threshold. Is that the real function?
-- **Did the old function know about ratings and discounts?** We assume that a clerk looked them up. It's given the threshold in force and the discounted value held, so a dispute is never about those figures.
-- **May an agreement declare rounding ahead of its minimum?** That would break rule 1, so it's refused.
-- **Is a small last balance returned?** Many real agreements waive the minimum once nothing is owed. Rule 1 has no exception, so the balance stays where it is.
-- **Does "Why" have to hold for every cent of a range?** It has the causes of the range's probes. It can leave out "delivery's rounding on a return" if the two roundings happen to agree at each of them. The range and its amounts are right either way.
-
 ## Rules that must always hold
-1. Nobody is asked for a transfer when the unrounded amount is below their minimum.
+1. Nobody is asked for a transfer when the unrounded amount is below their minimum, even for a last balance.
 2. Nobody is asked to return more than they hold.
 3. An ineligible asset counts for nothing.
 4. Swapping the two parties and their terms reverses each transfer, and leaves its amount alone.
 5. An amount that reaches the minimum is called for, rounded as the agreement declares for that kind of transfer.
-6. An exposure is reported as disputed only if the old function and the agreement really differ there, and an agreement on which they differ is never reported as clean. A dispute goes unlisted only if the rounding of returns is all that's behind it, and the report says that those recur and can go on past the ends of a row.
+6. An exposure is reported as disputed only if the old function and the agreement really differ there, and an agreement on which they differ is never reported as clean. A dispute goes unlisted only if the rounding of returns is all that's behind it, and the report says that those recur and can go on past the ends of a row. This speaks of the old function as it stands in legacy/margin_call.py.
 7. The printed working has the agreement's own figures, and doing what its lines say leads to its result.
 8. The threshold and the independent amount are applied in the order that the agreement declares.
 9. `call` warns once of each ineligible holding that's worth anything, and of no other.
 10. Every printed transfer names its agreement, its currency and two different parties.
 
 ## Other rules
+- The old function is given the threshold in force and the discounted value held, so a dispute is never about those figures.
 - Each party's collateral is worked out separately, with its own test of the minimum. So when the exposure changes sides, one party may both return and deliver.
 - An amount exactly at the minimum is transferred, even if rounding then takes it below the minimum. An amount that rounds to zero isn't.
 - To the nearest multiple, a half rounds up.

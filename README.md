@@ -51,7 +51,7 @@ The Python function only gives an amount. Its working and the reasons come from 
 - An amount that reaches the minimum is called for, from the right party. A delivery gets the agreement's rounding for deliveries. A return gets its rounding for returns, and is cut to what's held.
 - A return never exceeds what's held, valued by the giver's discounts, and that value never exceeds the market value.
 - An ineligible asset is valued at nothing, and changes no transfer, whichever party holds it.
-- The holdings that are picked for a warning are the ineligible ones with a market value, and they add up to all the market value that's ineligible. Their order, and that `call` prints each once, are only tested.
+- The holdings that are picked for a warning are the ineligible ones with a market value, and they add up to all the market value that's ineligible. Their order and their printing are only tested.
 - Swapping the parties and their terms reverses each transfer without changing its amount.
 - A rating gets the threshold of the best band that it reaches, and any other party gets the base. The order of the ratings is only tested.
 - A larger exposure never leaves the holder with less, and working out a transfer never overflows or crashes.
@@ -66,6 +66,7 @@ The Python function only gives an amount. Its working and the reasons come from 
 The model in src/model.tests works in whole cents, and shares no code with the program.
 - Decoding the JSON, which refuses blank names, and that a step which isn't declared has no effect.
 - All that's printed, and the exit codes. The model checks the calls for 3,000 agreements, each written both ways round, and each line of `explain` for 1,000. For 300, it checks the probe's verdict, each cell of its tables and each line of its worked examples.
+- That `call` warns of just the right holdings, in order, on drawn books, and that a printed call has its agreement, its currency and two different names.
 - That the working leads to its result. A test does what each line says, knowing nothing of the terms, for the agreement and for the old function.
 - That each boundary is probed, that no dispute is missed unless it's down to the rounding of returns alone and the report says that those recur and can go on past a row, and so that an agreement is never wrongly called clean. On agreements of a few cents, the probes and ranges are compared with the real Python function at every exposure.
 - That a probe's causes are the fewest faults that give the old answer, and that today's call is probed at today's exposure and rating.
