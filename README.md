@@ -45,7 +45,7 @@ The Python function only gives an amount. Its working and the reasons come from 
 
 ## What's proved
 **The calls.** These start from an agreement's decoded JSON, and stop at the transfer, before it's printed.
-- An agreement is accepted just if its parties' names aren't printed alike, its steps are in the order above, none is repeated, and one is `collateral`. It keeps its name and its currency, and each declared term goes to its own party.
+- Taken by itself, an agreement is accepted just if its parties' names aren't printed alike, its steps are in the order above, none is repeated, and one is `collateral`. It keeps its name and its currency, and each declared term goes to its own party.
 - The threshold and the independent amount are applied in the order that the agreement declares.
 - Nobody is asked for a transfer when the unrounded amount is below their own minimum.
 - An amount that reaches the minimum is called for, from the right party. A delivery gets the agreement's rounding for deliveries. A return gets its rounding for returns, and is cut to what's held.
@@ -64,7 +64,7 @@ The Python function only gives an amount. Its working and the reasons come from 
 
 ## What's only tested
 The model in src/model.tests works in whole cents, and shares no code with the program.
-- Decoding the JSON, which refuses blank names, and that a step which isn't declared has no effect.
+- Decoding the JSON, refusing a blank name or two agreements with one name, and that a step which isn't declared has no effect.
 - All that's printed, and the exit codes. The model checks the calls for 3,000 agreements, each written both ways round, and each line of `explain` for 1,000. For 300, it checks the probe's verdict, each cell of its tables and each line of its worked examples.
 - That `call` warns of just the right holdings, in order, on drawn books, and that a printed call has its agreement, its currency and two different names.
 - That the working leads to its result. A test does what each line says, knowing nothing of the terms, for the agreement and for the old function.
