@@ -61,6 +61,12 @@ test "each term goes to its own party" {
   }
 }
 
+test "a holding's lot is a cent unless it's given" {
+  expect parse(full_book())[0].a.holds[0].lot == 0.01
+  source = full_book().replace(`"market_value": 10`, `"market_value": 10, "lot": 2.50`)
+  expect parse(source)[0].a.holds[0].lot == 2.50
+}
+
 test "the threshold may be declared ahead of the independent amount" {
   source = book_with([threshold_step, independent_step, collateral_step])
   expect parse(source)[0].order == :threshold_first
@@ -94,6 +100,8 @@ test "a term that's out of range, inexact or misspelled is refused, and the mess
     (`-9.99`, `-9.999`, "[0].exposure"),
     (`-9.99`, `1000000000000000.01`, "[0].exposure"),
     (`"market_value": 10`, `"market_value": -1`, "[0].a.holds[0].market_value"),
+    (`"market_value": 10`, `"market_value": 10, "lot": 0`, "[0].a.holds[0].lot"),
+    (`"market_value": 10`, `"market_value": 10, "lot": 0.015`, "[0].a.holds[0].lot"),
     (`"BBB+"`, `"Baa1"`, "[0].b.rating"),
     (`"rating"`, `"ratings"`, "[0].b.ratings"),
     (`"base": 3`, `"base": -3`, "[0].steps[1].b.base"),

@@ -1,6 +1,6 @@
 // Values the assets that a party holds.
 import json { Json }
-import ./money { Amount, max_amount }
+import ./money { Amount, Multiple, cent, max_amount }
 
 pub type FourPlaces = Decimal(4)
 pub type Percent = FourPlaces where 0 <= it <= 100
@@ -10,7 +10,8 @@ const whole: Percent = 100
 // The discount on each kind of asset that's eligible. Any other kind is ineligible.
 pub type Discounts = Map<Text, Percent>
 
-pub data Holding is Json { asset: Text, market_value: Amount }
+// A lot is the market value of the smallest unit that can move.
+pub data Holding is Json { asset: Text, market_value: Amount, lot: Multiple = cent }
 
 pub type Holdings = List<Holding>
   where it.sum(holding => i128(holding.market_value.units)) <= max_amount.units,

@@ -138,6 +138,16 @@ test "one agreement can be tried at another exposure" with scenarios {
   })
 }
 
+test "call, explain and probe ignore a holding's lot" with scenarios {
+  with_book(() => {
+    command = "{each("call", "explain", "probe")} book.json"
+    write_book([elm])
+    without_lot = run_command(command)
+    write_book([elm.replace(`"asset": "cash"`, `"asset": "cash", "lot": 700000`)])
+    expect run_command(command) == without_lot
+  })
+}
+
 test "a wrong command line is refused" with scenarios {
   with_book(() => {
     expect run_command("call none.json") == refused(`"none.json": no such file or folder`)
