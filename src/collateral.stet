@@ -1,6 +1,6 @@
 // Values the assets that a party holds.
 import json { Json }
-import ./money { Amount, Multiple, cent, max_amount }
+import ./money { Amount, Money, Multiple, cent, max_amount }
 
 pub type FourPlaces = Decimal(4)
 pub type Percent = FourPlaces where 0 <= it <= 100
@@ -17,7 +17,32 @@ pub type Holdings = List<Holding>
   where it.sum(holding => i128(holding.market_value.units)) <= max_amount.units,
     "must add up to at most 1000000000000000.00"
 
+// What a market value counts for, in cents. Claims use this, and not the code below.
+pub spec fn counted(market_cents: Int, discount: Percent) -> Int {
+  market_cents * (1_000_000 - discount.units) / 1_000_000
+}
+
 // Returns the market value less the discount, rounded down to a cent.
+pub fn discounted(market_value: Amount, discount: Percent) -> Amount {
+  claim result.units == counted(market_value.units, discount)
+
+  market_value.mul_div((whole - discount).units, whole.units, :floor) else never
+}
+
+// Returns the least market value that counts for this much, or none if that's over the limit.
+pub fn least_to_cover(value: Money, discount: Percent) -> Amount? {
+  require value > 0
+
+  claim match result {
+    some(least) =>
+      counted(least.units - 1, discount) < value.units <= counted(least.units, discount)
+    none => counted(max_amount.units, discount) < value.units
+  }
+
+  Amount.of(try value.mul_div(whole.units, (whole - discount).units, :ceiling))
+}
+
+// An ineligible holding counts for nothing.
 pub fn Holding.value(self, discounts: Discounts) -> Amount {
   claim result <= @market_value
   claim match discounts.get(@asset) {
@@ -25,8 +50,7 @@ pub fn Holding.value(self, discounts: Discounts) -> Amount {
     none => result == 0
   }
 
-  discount = discounts.get(@asset) else return 0
-  @market_value.mul_div((whole - discount).units, whole.units, :floor) else never
+  discounted(@market_value, discounts.get(@asset) else return 0)
 }
 
 pub fn total_value(holdings: Holdings, discounts: Discounts) -> Amount {

@@ -20,6 +20,17 @@ test "an asset that isn't listed by exactly that name counts for nothing" {
   expect value_of(each("equity", "Cash", ""), 1000) == 0
 }
 
+test least_to_cover {
+  1_250_000, 3            => 1_288_659.80
+  1_250_000, 0            => 1_250_000
+  0.01, 3                 => 0.02
+  0.01, 99.9999           => 10_000
+  0.01, 100               => none
+  max_amount, 0           => max_amount
+  max_amount, 0.0001      => none
+  max_amount * 4, 99.9999 => none
+}
+
 test "holdings are added up" {
   holdings: Holdings = [
     Holding { asset: "cash", market_value: 100 },
