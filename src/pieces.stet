@@ -1,0 +1,81 @@
+// Cuts the pieces that settle a transfer. A piece of a holding is a whole number of its lots, or
+// all of it.
+import ./collateral { Discounts, Holding, Percent, counted, discounted, least_to_cover }
+import ./money { Amount, Money, Rounding }
+
+pub data Piece {
+  source: Size,  // This is the position of its holding, or of its entry in the stock.
+  asset: Text,
+  market_value: Amount,
+  value: Amount,  // This is what it counts for.
+}
+
+// The remainder is the transfer less what the pieces count for. It's negative if they're over.
+pub data Pick { pieces: List<Piece> = [], remainder: Money }
+
+pub spec fn is_piece_of(holding: Holding, cents: Int) -> Bool {
+  0 < cents <= holding.market_value.units
+    and (cents % holding.lot.units == 0 or cents == holding.market_value.units)
+}
+
+// How far a holding's discounted value falls when this much of it is returned.
+spec fn fall(holding: Holding, discount: Percent, cents: Int) -> Int {
+  counted(holding.market_value.units, discount)
+    - counted(holding.market_value.units - cents, discount)
+}
+
+// Returns the market value of the largest piece that counts for no more than the limit, or else 0.
+fn largest_within(holding: Holding, discount: Percent, limit: Money) -> Amount {
+  require limit > 0
+
+  claim result == 0 or is_piece_of(holding, result.units)
+  claim fall(holding, discount, result.units) <= limit.units
+  claim every cents: Int {
+    if is_piece_of(holding, cents) and cents > result.units {
+      fall(holding, discount, cents) > limit.units
+    }
+  }
+
+  value_to_keep = discounted(holding.market_value, discount) - limit
+  if value_to_keep <= 0 { return holding.market_value }
+
+  kept = least_to_cover(value_to_keep, discount) else panic("the whole holding covers it")
+  Rounding { direction: :down, multiple: holding.lot }.apply(holding.market_value - kept)
+}
+
+// Picks what to hand back from these holdings, in their order.
+pub fn give_back(holdings: [Holding], discounts: Discounts, amount: Money) -> Pick {
+  require amount > 0
+
+  // No holding is drawn on twice, or for more than there is.
+  claim every later in 0..result.pieces.size {
+    every earlier in 0..later { result.pieces[earlier].source < result.pieces[later].source }
+  }
+
+  claim every piece in result.pieces {
+    holdings.get(piece.source) is some(holding)
+      and piece.asset == holding.asset
+      and is_piece_of(holding, piece.market_value.units)
+      and discounts.get(holding.asset) is some(discount)
+      and piece.value.units == fall(holding, discount, piece.market_value.units)
+  }
+
+  // The value held never falls by more than the call, and the rest is reported as kept back.
+  claim result.pieces.sum(piece => piece.value.units) + result.remainder.units == amount.units
+  claim result.remainder >= 0
+
+  var pick = Pick { remainder: amount }
+  for source, holding in holdings {
+    if pick.remainder == 0 { break }
+    discount = discounts.get(holding.asset) else continue
+    held = discounted(holding.market_value, discount)
+    market_value = largest_within(holding, discount, pick.remainder)
+    if held == 0 or market_value == 0 { continue }
+
+    value = held - discounted(holding.market_value - market_value, discount)
+    pick.pieces.push(Piece { source, asset: holding.asset, market_value, value })
+    pick.remainder -= value
+  }
+
+  pick
+}
