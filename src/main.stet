@@ -7,12 +7,14 @@ import ./book
 import ./findings
 import ./money { Exposure }
 import ./report
+import ./settlement
 
 // Works out the collateral that's owed under each agreement in a book.
 type Command =
   | call(book: cli.File, Selection)     // print the transfers that are due
   | explain(book: cli.File, Selection)  // print them with their working
   | probe(book: cli.File, Selection)    // find the exposures that the old function gets wrong
+  | settle(book: cli.File, Selection)   // print the transfers with the assets that settle them
 
 data Selection {
   agreement: Text?,     // use only this agreement
@@ -26,6 +28,7 @@ Selection is cli.Cli {
 }
 
 const disputed: u8 = 1
+const short: u8 = 1
 const bad_input: u8 = 2
 const incomplete: u8 = 3
 
@@ -53,6 +56,23 @@ fn print(text: Str) {
   }
 }
 
+fn warn(agreement: Agreement) {
+  for warning in report.warnings(agreement) { io.print_error("collateral: {warning}") }
+}
+
+// Returns true if a delivery is short.
+fn settle_all(agreements: [Agreement]) -> Bool {
+  var is_short = false
+  for agreement in agreements {
+    settlements = settlement.settle(agreement)
+    warn(agreement)
+    print(report.settled_calls(agreement, settlements))
+    if settlements.any(settled => settled.is_short()) { is_short = true }
+  }
+
+  is_short
+}
+
 // Returns true if anything is disputed.
 fn probe_all(agreements: [Agreement]) -> Bool {
   var is_disputed = false
@@ -71,13 +91,14 @@ fn probe_all(agreements: [Agreement]) -> Bool {
 fn run(command: Command) -> u8 {
   match command {
     :call(file, selection) => for agreement in load(file, selection) {
-      for warning in report.warnings(agreement) { io.print_error("collateral: {warning}") }
+      warn(agreement)
       print(report.calls(agreement))
     }
     :explain(file, selection) => for agreement in load(file, selection) {
       print(report.calls(agreement) + report.explanation(agreement))
     }
     :probe(file, selection) => if probe_all(load(file, selection)) { return disputed }
+    :settle(file, selection) => if settle_all(load(file, selection)) { return short }
   }
 
   0

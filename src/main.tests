@@ -114,7 +114,7 @@ fn DrawnAgreement.warnings(self, name: Str) -> Text {
   expected
 }
 
-test "call warns once of each ineligible holding that's worth anything, and of no other" (
+test "call and settle warn once of each ineligible holding that's worth anything, and of no other" (
   first: DrawnAgreement,
   second: DrawnAgreement,
 ) with scenarios {
@@ -124,6 +124,8 @@ test "call warns once of each ineligible holding that's worth anything, and of n
     expect result.exit_code == 0 and result.stderr == first.warnings("y") + second.warnings("x")
     expect run_command("call book.json --agreement x").stderr == second.warnings("x")
     expect run_command("explain book.json").stderr == ""
+    expect run_command("settle book.json").stderr == result.stderr
+    expect run_command("settle book.json --agreement x").stderr == second.warnings("x")
   })
 }
 
@@ -204,8 +206,9 @@ test "nothing is printed from a book with a mistake in it" with scenarios {
 fn check_refused_whole(entry: Str, message: Str) {
   with_book(() => {
     write_book([elm.replace(`"elm"`, `"fir"`), entry])
-    expect run_command("{each("call", "explain", "probe")} book.json {each("", "--agreement fir")}")
-      == refused("book.json: {message}")
+    expect run_command(
+      "{each("call", "explain", "probe", "settle")} book.json {each("", "--agreement fir")}"
+    ) == refused("book.json: {message}")
   })
 }
 
@@ -222,7 +225,7 @@ test "a book is refused if an agreement's parties have one name" with scenarios 
 test "a file that isn't a list of agreements is refused by every command" with scenarios {
   with_book(() => {
     write_file("book.json", each("", "7"))
-    result = run_command("{each("call", "explain", "probe")} book.json")
+    result = run_command("{each("call", "explain", "probe", "settle")} book.json")
     expect result.exit_code == 2 and result.stdout == ""
     expect result.stderr.starts_with("collateral: book.json: ")
   })
@@ -236,11 +239,11 @@ test "a name can't forge a line of output" with scenarios {
   })
 }
 
-test "nor can a name forge a line of the working or of a probe's report" with scenarios {
+test "nor can a name forge a line of the working, a probe's report or a settlement" with scenarios {
   with_book(() => {
-    command = "{each("explain", "probe")} book.json"
+    command = "{each("explain", "probe", "settle")} book.json"
     line_count = run_command(command).stdout.lines().size
-    name = each("Alder Bank", "Birch Capital", "birch", "treasury", "USD")
+    name = each("Alder Bank", "Birch Capital", "birch", "treasury", "gilt", "USD")
     write_changed_book(name, name + `\nResult`)
     expect run_command(command).stdout.lines().size == line_count
   })
@@ -249,7 +252,7 @@ test "nor can a name forge a line of the working or of a probe's report" with sc
 test "output that's lost ends a command with 3" with scenarios {
   with_book(() => {
     process = scenarios.start_command(
-      "{each("call", "explain", "probe")} book.json",
+      "{each("call", "explain", "probe", "settle")} book.json",
       has_piped_output: true,
     )
     process.close_output()
@@ -432,4 +435,121 @@ test "if the old function doesn't answer, no agreement is called clean" {
   })))
 
   expect probe_all(book.parse(sample)) fails Failure { code: 3, .. }
+}
+
+// Returns an agreement whose steps begin with collateral. Its parts have ' in place of JSON's
+// quotes.
+fn deal(name: Str, currency: Str, exposure: Str, a: Firm, b: Firm, more_steps: Str = "") -> Text {
+  source = "\{'name': '{name}', 'currency': '{currency}', 'exposure': {exposure}, "
+    + "'a': \{'name': '{a.name}', 'holds': [{a.holds}]}, "
+    + "'b': \{'name': '{b.name}', 'holds': [{b.holds}]}, "
+    + "'steps': [\{'step': 'collateral', 'a': \{{a.may_give}}, 'b': \{{b.may_give}}}{more_steps}]}"
+  source.replace("'", `"`)
+}
+
+data Firm { name: Text, holds: Text = "", may_give: Text = "" }
+
+const alder = Firm { name: "Alder Bank" }
+
+fn damson(alder_may_give: Str) -> Text {
+  deal(
+    "damson",
+    "GBP",
+    "-1250000",
+    Firm { ..alder, holds: `{'asset': 'gilt', 'market_value': 300000}`, may_give: alder_may_give },
+    Firm { name: "Damson Securities", may_give: "'cash': 0, 'gilt': 3" },
+    `, {'step': 'minimum', 'a': 100000, 'b': 100000}`,
+  )
+}
+
+test "settle offers each asset that can cover a delivery, in the giver's order" with scenarios {
+  with_book(() => {
+    giver = Firm { name: "Elm", may_give: "'junk': 99.9999, 'treasury': 50" }
+    write_book([
+      damson("'gilt': 3, 'equity': 100, 'cash': 0"),
+      deal("elm", "USD", "2000000000000", alder, giver),
+      deal("fir", "USD", "0", alder, Firm { name: "Fir" }),
+    ])
+
+    expect run_command("settle book.json") == CommandResult {
+      stdout: """
+        damson: Alder Bank returns GBP 291,000.00 to Damson Securities
+          gilt worth 300,000.00, counting for 291,000.00
+        damson: Alder Bank delivers GBP 1,250,000.00 to Damson Securities
+          choice: gilt worth 1,288,659.80
+          choice: cash worth 1,250,000.00
+        elm: Elm delivers USD 2,000,000,000,000.00 to Alder Bank
+          choice: treasury worth 4,000,000,000,000.00
+        fir: no transfer
+
+        """,
+    }
+  })
+}
+
+test "settle says what lots keep back from a return, and still exits with 0" with scenarios {
+  with_book(() => {
+    holds = `{'asset': 'equity', 'market_value': 500000},`
+      + ` {'asset': 'treasury', 'market_value': 1000000, 'lot': 100000},`
+      + ` {'asset': 'bond', 'market_value': 50000, 'lot': 50000},`
+      + ` {'asset': 'cash', 'market_value': 2500}`
+    giver = Firm { name: "Elm", may_give: "'cash': 0, 'treasury': 2, 'bond': 10" }
+    rounding = `, {'step': 'rounding', 'deliveries': {'direction': 'up', 'multiple': 10000},`
+      + ` 'returns': {'direction': 'down', 'multiple': 10000}}`
+    write_book([deal("elm", "USD", "735000", Firm { ..alder, holds }, giver, rounding)])
+    expect run_command("settle book.json") == CommandResult {
+      stdout: """
+        elm: Alder Bank returns USD 290,000.00 to Elm
+          treasury worth 200,000.00, counting for 196,000.00
+          bond worth 50,000.00, counting for 45,000.00
+          cash worth 2,500.00, counting for 2,500.00
+          kept back 46,500.00
+
+        """,
+      stderr: "collateral: elm: Alder Bank holds equity worth USD 500,000.00, which is ineligible\n",
+    }
+  })
+}
+
+test "settle returns to the cent, and exits with 1 if a delivery has no choice" with scenarios {
+  with_book(() => {
+    holds = `{'asset': 'gilt', 'market_value': 100.00}`
+    with_cash = Firm { ..alder, holds: holds + `, {'asset': 'cash', 'market_value': 0.01}` }
+    write_book([
+      deal(
+        "elm",
+        "GBP",
+        "-0.50",
+        Firm { ..alder, may_give: "'gilt': 3" },
+        Firm { name: "Elm", holds },
+      ),
+      deal("fir", "GBP", "96.99", with_cash, Firm {
+        name: "Fir",
+        may_give: "'gilt': 3, 'cash': 100",
+      }),
+      deal(
+        "gum",
+        "GBP",
+        "47.50",
+        Firm { ..alder, holds },
+        Firm { name: "Gum", may_give: "'gilt': 50" },
+      ),
+      deal("hazel", "GBP", "5", alder, Firm { name: "Hazel", may_give: "'equity': 100" }),
+    ])
+
+    expect run_command("settle book.json") == CommandResult {
+      exit_code: 1,
+      stdout: """
+        elm: Elm returns GBP 96.50 to Alder Bank
+          gilt worth 99.48, counting for 96.50
+        fir: Alder Bank returns GBP 0.01 to Fir
+          gilt worth 0.01, counting for 0.01
+        gum: Alder Bank returns GBP 2.50 to Gum
+          gilt worth 5.00, counting for 2.50
+        hazel: Hazel delivers GBP 5.00 to Alder Bank
+          short by 5.00
+
+        """,
+    }
+  })
 }

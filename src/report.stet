@@ -1,7 +1,9 @@
 // Puts each agreement's transfers into words.
 import printf
 import unicode
-import ./agreement { Agreement, Side, Transfer }
+import ./agreement { Agreement, Kind, Side, Transfer }
+import ./pieces { Pick }
+import ./settlement { Settlement }
 import ./working { Line, figure }
 
 // Names come from the book, so they're kept from moving the cursor or starting a line.
@@ -18,18 +20,51 @@ pub fn add_working(edit out: Text, indent: Str, lines: [Line]) {
 fn sentence(agreement: Agreement, transfer: Transfer) -> Text {
   from = agreement.party(transfer.from).name
   to = agreement.party(transfer.from.other()).name
-  "{from} {transfer.kind.verb} {agreement.currency} {figure(transfer.amount)} to {to}"
+  "{agreement.name}: {from} {transfer.kind.verb} {agreement.currency} {figure(transfer.amount)} to {to}"
 }
+
+fn no_transfer(agreement: Agreement) -> Text { "{agreement.name}: no transfer" }
 
 // Returns a line for each transfer that's due.
 pub fn calls(agreement: Agreement) -> Text {
   var out = ""
   transfers = Side.all.filter_map(holder => agreement.transfer(holder))
-  for transfer in transfers {
-    add_line(edit out, "{agreement.name}: {sentence(agreement, transfer)}")
+  for transfer in transfers { add_line(edit out, sentence(agreement, transfer)) }
+  if transfers.is_empty() { add_line(edit out, no_transfer(agreement)) }
+  out
+}
+
+fn add_pick(edit out: Text, kind: Kind, pick: Pick) {
+  for piece in pick.pieces {
+    add_line(
+      edit out,
+      "  {piece.asset} worth {figure(piece.market_value)}, counting for {figure(piece.value)}",
+    )
   }
 
-  if transfers.is_empty() { add_line(edit out, "{agreement.name}: no transfer") }
+  if pick.remainder == 0 { return }
+  words = match kind {
+    :deliver => if pick.remainder > 0 { "short by" } else { "over by" }
+    :give_back => "kept back"
+  }
+
+  add_line(edit out, "  {words} {figure(pick.remainder.abs())}")
+}
+
+// Returns the lines of `calls`, with each transfer's assets beneath it.
+pub fn settled_calls(agreement: Agreement, settlements: [Settlement]) -> Text {
+  var out = ""
+  for settled in settlements {
+    add_line(edit out, sentence(agreement, settled.transfer))
+    match settled.assets {
+      :picked(pick) => add_pick(edit out, settled.transfer.kind, pick)
+      :choices(choices) => for choice in choices {
+        add_line(edit out, "  choice: {choice.asset} worth {figure(choice.market_value)}")
+      }
+    }
+  }
+
+  if settlements.is_empty() { add_line(edit out, no_transfer(agreement)) }
   out
 }
 
