@@ -18,6 +18,22 @@ pub spec fn is_piece_of(holding: Holding, cents: Int) -> Bool {
     and (cents % holding.lot.units == 0 or cents == holding.market_value.units)
 }
 
+// Returns the market value of the smallest piece that covers what's owed, or else of all there is.
+pub fn smallest_covering(holding: Holding, discount: Percent, owed: Money) -> Amount {
+  require owed > 0
+
+  claim result == holding.market_value
+    or (is_piece_of(holding, result.units) and counted(result.units, discount) >= owed.units)
+  claim every cents: Int {
+    if is_piece_of(holding, cents) and cents < result.units {
+      counted(cents, discount) < owed.units
+    }
+  }
+
+  least = least_to_cover(owed, discount) else return holding.market_value
+  min(Rounding { direction: :up, multiple: holding.lot }.apply(least), holding.market_value)
+}
+
 // How far a holding's discounted value falls when this much of it is returned.
 spec fn fall(holding: Holding, discount: Percent, cents: Int) -> Int {
   counted(holding.market_value.units, discount)

@@ -1,0 +1,85 @@
+// What the parties have free to give, and what's left of it as deliveries draw on it.
+import ./collateral { Discounts, Holding, Percent, discounted, least_to_cover }
+import ./money { Amount, Money, cent }
+import ./pieces { Pick, Piece }
+
+pub data Entry { party: Text, currency: Text, left: Holding }
+
+data Kind { party: Text, currency: Text, asset: Text }
+
+fn Entry.kind(self) -> Kind {
+  Kind { party: @party, currency: @currency, asset: @left.asset }
+}
+
+// The entries of one kind. With these, a delivery needn't look through all that earlier ones have
+// used up, or all that it can't use, which would take hours for a large book.
+data Pile {
+  sources: List<Size> = [],  // These are positions in the stock, in order.
+
+  // For a market value, how many of the first entries are known to have less than that left.
+  known_below: Map<Amount, Size> = Map(),
+}
+
+pub type Stock { pub readonly entries: List<Entry>, parties: Set<Text>, piles: Map<Kind, Pile> }
+
+pub fn Stock.new(take entries: List<Entry>) -> Stock {
+  var piles = Map<Kind, Pile>()
+  for source, entry in entries {
+    piles.get_or_insert(entry.kind(), Pile {}).sources.push(source)
+  }
+
+  parties = Set.of(entries.map(entry => entry.party))
+  Stock { entries, parties, piles }
+}
+
+// Returns true if the party has any entry, even one with nothing left.
+pub fn Stock.lists(self, party: Str) -> Bool { @parties.has(party) }
+
+// Returns the position of the first entry of this kind that still counts for anything.
+fn Stock.first_usable(edit self, kind: Kind, discount: Percent) -> Size? {
+  least = try least_to_cover(cent, discount)
+  edit pile = @piles.get(kind) else return none
+  edit passed = pile.known_below.get_or_insert(least, 0)
+  while passed < pile.sources.size and @entries[pile.sources[passed]].left.market_value < least {
+    passed += 1
+  }
+
+  pile.sources.get(passed)
+}
+
+fn is_earlier(first: Size, second: Size) -> Bool { first < second }
+
+// Takes the pieces of a delivery from the party's entries, in the stock's order.
+pub fn Stock.draw(
+  edit self,
+  party: Str,
+  currency: Str,
+  discounts: Discounts,
+  amount: Money,
+) -> Pick {
+  require amount > 0
+
+  // This has the first usable entry of each eligible asset.
+  var next = Heap<Size>()
+  for asset, discount in discounts {
+    if @first_usable(Kind { party, currency, asset }, discount) is some(source) {
+      next.push(source, is_earlier)
+    }
+  }
+
+  var pick = Pick { remainder: amount }
+  while pick.remainder > 0 {
+    source = next.pop(is_earlier) else break
+    kind = @entries[source].kind()
+    discount = discounts.get(kind.asset) else panic("only eligible assets are queued")
+    market_value = pieces.smallest_covering(@entries[source].left, discount, pick.remainder)
+    value = discounted(market_value, discount)
+
+    @entries[source].left.market_value -= market_value
+    pick.pieces.push(Piece { source, asset: kind.asset, market_value, value })
+    pick.remainder -= value
+    if @first_usable(kind, discount) is some(later) { next.push(later, is_earlier) }
+  }
+
+  pick
+}
