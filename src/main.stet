@@ -8,20 +8,26 @@ import ./findings
 import ./money { Exposure }
 import ./report
 import ./settlement
+import ./stock { Stock }
 
 // Works out the collateral that's owed under each agreement in a book.
 type Command =
-  | call(book: cli.File, Selection)     // print the transfers that are due
+  | call(book: cli.File, Selection)  // print the transfers that are due
   | explain(book: cli.File, Selection)  // print them with their working
-  | probe(book: cli.File, Selection)    // find the exposures that the old function gets wrong
-  | settle(book: cli.File, Selection)   // print the transfers with the assets that settle them
+  | probe(book: cli.File, Selection)  // find the exposures that the old function gets wrong
+  | settle(book: cli.File, Supply, Selection)  // print the transfers with their assets
 
 data Selection {
   agreement: Text?,     // use only this agreement
   exposure: Exposure?,  // suppose that its party b owes its party a this much
 } where exposure is none or agreement is not none, "--exposure needs --agreement"
 
+data Supply {
+  stock: cli.File?,  // deliver from what this file lists as free to give
+}
+
 Command is cli.Cli
+Supply is cli.Cli { stock as "--stock FILE" }
 
 Selection is cli.Cli {
   agreement as "--agreement NAME", exposure as "--exposure AMOUNT"
@@ -34,20 +40,43 @@ const incomplete: u8 = 3
 
 type Failure { code: u8, message: LogLine }
 
-fn load(file: cli.File, selection: Selection) -> List<Agreement> {
-  source = io.read(file.path()) catch e { fail Failure { code: bad_input, message: "{e}" } }
-  agreements = book.parse(source) catch e {
-    if e.place.is_empty() {
-      fail Failure { code: bad_input, message: "{file}: {e.reason}" }
-    }
+fn read_file(file: cli.File) -> List<u8> {
+  io.read(file.path()) catch e { fail Failure { code: bad_input, message: "{e}" } }
+}
 
-    fail Failure { code: bad_input, message: "{file}: {e.place}: {e.reason}" }
+fn refusal(file: cli.File, mistake: book.Invalid) -> Failure {
+  if mistake.place.is_empty() {
+    return Failure { code: bad_input, message: "{file}: {mistake.reason}" }
   }
 
+  Failure { code: bad_input, message: "{file}: {mistake.place}: {mistake.reason}" }
+}
+
+fn Selection.includes(self, agreement: Agreement) -> Bool {
+  @agreement is none or @agreement == agreement.name
+}
+
+// Returns every agreement, with any exposure that's supposed for the selected one.
+fn load_whole(file: cli.File, selection: Selection) -> List<Agreement> {
+  source = read_file(file)
+  var agreements = book.parse(source) catch e { fail refusal(file, e) }
   name = selection.agreement else return agreements
-  chosen = agreements.first_where(agreement => agreement.name == name)
+  edit chosen = agreements.first_where(agreement => agreement.name == name)
     else fail Failure { code: bad_input, message: "{file}: no agreement is named {name}" }
-  [Agreement { ..chosen, exposure: selection.exposure else chosen.exposure }]
+  chosen.exposure = selection.exposure else chosen.exposure
+  agreements
+}
+
+fn load(file: cli.File, selection: Selection) -> List<Agreement> {
+  var agreements = load_whole(file, selection)
+  agreements.retain(agreement => selection.includes(agreement))
+  agreements
+}
+
+fn load_stock(supply: Supply, agreements: [Agreement]) -> Stock {
+  file = supply.stock else return Stock([])
+  source = read_file(file)
+  stock.parse(source, agreements) catch e { fail refusal(file, e) }
 }
 
 fn print(text: Str) {
@@ -60,11 +89,14 @@ fn warn(agreement: Agreement) {
   for warning in report.warnings(agreement) { io.print_error("collateral: {warning}") }
 }
 
-// Returns true if a delivery is short.
-fn settle_all(agreements: [Agreement]) -> Bool {
-  var is_short = false
-  for agreement in agreements {
-    settlements = settlement.settle(agreement)
+// Settles the whole book, and prints the selected part. Returns true if a delivery there is short.
+fn settle_all(file: cli.File, supply: Supply, selection: Selection) -> Bool {
+  agreements = load_whole(file, selection)
+  var free = load_stock(supply, agreements), is_short = false
+  for at, settlements in settlement.settle(agreements, edit free) {
+    agreement = agreements[at]
+    if not selection.includes(agreement) { continue }
+
     warn(agreement)
     print(report.settled_calls(agreement, settlements))
     if settlements.any(settled => settled.is_short()) { is_short = true }
@@ -98,7 +130,7 @@ fn run(command: Command) -> u8 {
       print(report.calls(agreement) + report.explanation(agreement))
     }
     :probe(file, selection) => if probe_all(load(file, selection)) { return disputed }
-    :settle(file, selection) => if settle_all(load(file, selection)) { return short }
+    :settle(file, supply, selection) => if settle_all(file, supply, selection) { return short }
   }
 
   0

@@ -553,3 +553,150 @@ test "settle returns to the cent, and exits with 1 if a delivery has no choice" 
     }
   })
 }
+
+fn write_stock(entries: [Text]) { write_file("stock.json", "[{entries.join(", ")}]") }
+
+// Returns an entry of Alder Bank's. Its figures are the market value, and any lot after that.
+fn free(asset: Str, currency: Str, figures: Str) -> Text {
+  "\{'party': 'Alder Bank', 'asset': '{asset}', 'currency': '{currency}', 'market_value': {figures}}".replace(
+    "'",
+    `"`,
+  )
+}
+
+test "settle delivers from the stock, in its order and the agreement's currency" with scenarios {
+  with_book(() => {
+    write_book([damson("'cash': 0, 'gilt': 3")])
+    write_stock([
+      free("equity", "GBP", "5000000"),
+      free("cash", "USD", "9000000"),
+      free("cash", "GBP", "400000"),
+      free("gilt", "GBP", "2000000, 'lot': 10000"),
+      free("cash", "GBP", "50000"),
+    ])
+
+    expect run_command("settle book.json --stock stock.json") == CommandResult {
+      stdout: """
+        damson: Alder Bank returns GBP 291,000.00 to Damson Securities
+          gilt worth 300,000.00, counting for 291,000.00
+        damson: Alder Bank delivers GBP 1,250,000.00 to Damson Securities
+          cash worth 400,000.00, counting for 400,000.00
+          gilt worth 880,000.00, counting for 853,600.00
+          over by 3,600.00
+
+        """,
+    }
+  })
+}
+
+// Alder Bank delivers under four agreements, and has too little for them all.
+fn write_scarce_stock() {
+  write_book([
+    deal("elm", "GBP", "-600000", Firm { ..alder, may_give: "'gilt': 3" }, Firm { name: "Elm" }),
+    deal(
+      "fir",
+      "GBP",
+      "500000",
+      Firm { name: "Fir" },
+      Firm { ..alder, may_give: "'cash': 0, 'gilt': 5" },
+    ),
+    deal(
+      "gum",
+      "GBP",
+      "-200000",
+      Firm { ..alder, may_give: "'cash': 0, 'gilt': 3" },
+      Firm { name: "Gum" },
+    ),
+    deal("hazel", "GBP", "97000", alder, Firm { name: "Hazel", may_give: "'gilt': 3" }),
+    deal("ivy", "EUR", "-1000", Firm { ..alder, may_give: "'cash': 0" }, Firm { name: "Ivy" }),
+  ])
+
+  write_stock([free("gilt", "GBP", "1050000, 'lot': 100000"), free("cash", "GBP", "250000")])
+}
+
+test "one stock serves the whole book, and only a giver with no entry gets choices" with scenarios {
+  with_book(() => {
+    write_scarce_stock()
+    expect run_command("settle book.json --stock stock.json") == CommandResult {
+      exit_code: 1,
+      stdout: """
+        elm: Alder Bank delivers GBP 600,000.00 to Elm
+          gilt worth 700,000.00, counting for 679,000.00
+          over by 79,000.00
+        fir: Alder Bank delivers GBP 500,000.00 to Fir
+          gilt worth 350,000.00, counting for 332,500.00
+          cash worth 167,500.00, counting for 167,500.00
+        gum: Alder Bank delivers GBP 200,000.00 to Gum
+          cash worth 82,500.00, counting for 82,500.00
+          short by 117,500.00
+        hazel: Hazel delivers GBP 97,000.00 to Alder Bank
+          choice: gilt worth 100,000.00
+        ivy: Alder Bank delivers EUR 1,000.00 to Ivy
+          short by 1,000.00
+
+        """,
+    }
+  })
+}
+
+test "one agreement is settled after the earlier ones, and sets the exit code" with scenarios {
+  with_book(() => {
+    write_scarce_stock()
+    command = "settle book.json --stock stock.json --agreement"
+    expect run_command("{command} fir --exposure 300000") == CommandResult {
+      stdout: """
+        fir: Alder Bank delivers GBP 300,000.00 to Fir
+          gilt worth 350,000.00, counting for 332,500.00
+          over by 32,500.00
+
+        """,
+    }
+
+    expect run_command("{command} gum").exit_code == 1
+    expect run_command("{command} hazel").exit_code == 0
+    expect run_command("{command} oak") == refused("book.json: no agreement is named oak")
+  })
+}
+
+test "a stock with any mistake is refused whole, and the message says where" with scenarios {
+  with_book(() => {
+    (good, bad, field, reason) = each(
+      ("Alder Bank", "Alder bank", "party", `no agreement has a party named "Alder bank"`),
+      ("Alder Bank", ` \u200b`, "party", "can't be blank"),
+      ("gilt", "", "asset", "can't be blank"),
+      ("GBP", " ", "currency", "can't be blank"),
+      (`"currency": "GBP", `, "", "currency", "is needed"),
+      (`"lot"`, `"lots"`, "lots", "line 1: lots isn't allowed here. Did you mean lot?"),
+      ("25", "-1", "market_value", "must be 0 to 1000000000000000"),
+      ("25", "1000000000000000.01", "market_value", "must be 0 to 1000000000000000"),
+      ("25", "25.001", "market_value", "must have at most 2 digits after the point"),
+      ("7", "0", "lot", "must be 0.01 to 1000000000000000"),
+      ("7", "1000000000000000.01", "lot", "must be 0.01 to 1000000000000000"),
+    )
+
+    write_stock([
+      free("cash", "GBP", "2000000"),
+      free("gilt", "GBP", "25, 'lot': 7").replace(good, bad),
+    ])
+    expect run_command("settle book.json --stock stock.json {each("", "--agreement birch")}")
+      == refused("stock.json: \"[1].{field}\": {reason}")
+  })
+}
+
+test "a stock that's missing, or isn't a list, is refused" with scenarios {
+  with_book(() => {
+    if each<Text?>(none, "", "7", `{}`, "[") is some(text) { write_file("stock.json", text) }
+    result = run_command("settle book.json --stock stock.json")
+    expect result.exit_code == 2 and result.stdout == ""
+    expect result.stderr.lines().size == 1 and result.stderr.contains("stock.json")
+  })
+}
+
+test "only settle takes a stock" with scenarios {
+  with_book(() => {
+    write_stock([])
+    expect run_command("settle book.json --stock stock.json") == run_command("settle book.json")
+    expect run_command("{each("call", "explain", "probe")} book.json --stock stock.json").exit_code
+      == 2
+  })
+}

@@ -3,6 +3,7 @@ import ./agreement { Agreement, Side, Transfer }
 import ./collateral { Discounts }
 import ./money { Amount, Money }
 import ./pieces { Pick }
+import ./stock { Stock }
 
 // Any one choice covers the whole of a delivery.
 pub data Choice { asset: Text, market_value: Amount }
@@ -23,17 +24,22 @@ fn choices(discounts: Discounts, amount: Money) -> List<Choice> {
   })
 }
 
-fn delivery(agreement: Agreement, transfer: Transfer) -> Assets {
-  offered = choices(agreement.party(transfer.from).may_give, transfer.amount)
+fn delivery(agreement: Agreement, transfer: Transfer, edit stock: Stock) -> Assets {
+  giver = agreement.party(transfer.from)
+  if stock.lists(giver.name) {
+    return :picked(stock.draw(giver.name, agreement.currency, giver.may_give, transfer.amount))
+  }
+
+  offered = choices(giver.may_give, transfer.amount)
   if offered.is_empty() { :picked(Pick { remainder: transfer.amount }) } else { :choices(offered) }
 }
 
 // Settles the transfer that's due on the leg on which this party is secured.
-fn settle_leg(agreement: Agreement, holder: Side) -> Settlement? {
+fn settle_leg(agreement: Agreement, holder: Side, edit stock: Stock) -> Settlement? {
   transfer = try agreement.transfer(holder)
   discounts = agreement.party(holder.other()).may_give
   assets: Assets = match transfer.kind {
-    :deliver => delivery(agreement, transfer)
+    :deliver => delivery(agreement, transfer, edit stock)
     :give_back =>
       :picked(pieces.give_back(agreement.party(holder).holds, discounts, transfer.amount))
   }
@@ -41,6 +47,9 @@ fn settle_leg(agreement: Agreement, holder: Side) -> Settlement? {
   Settlement { transfer, assets }
 }
 
-pub fn settle(agreement: Agreement) -> List<Settlement> {
-  Side.all.filter_map(holder => settle_leg(agreement, holder))
+// Returns each agreement's settlements. One stock serves them all, in their order.
+pub fn settle(agreements: [Agreement], edit stock: Stock) -> List<List<Settlement>> {
+  agreements.map(
+    agreement => Side.all.filter_map(holder => settle_leg(agreement, holder, edit stock))
+  )
 }

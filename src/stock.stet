@@ -1,6 +1,9 @@
 // What the parties have free to give, and what's left of it as deliveries draw on it.
+import json { Json }
+import ./agreement { Agreement, Name }
+import ./book { Invalid }
 import ./collateral { Discounts, Holding, Percent, discounted, least_to_cover }
-import ./money { Amount, Money, cent }
+import ./money { Amount, Money, Multiple, cent }
 import ./pieces { Pick, Piece }
 
 pub data Entry { party: Text, currency: Text, left: Holding }
@@ -30,6 +33,38 @@ pub fn Stock.new(take entries: List<Entry>) -> Stock {
 
   parties = Set.of(entries.map(entry => entry.party))
   Stock { entries, parties, piles }
+}
+
+// An entry as it's written in a stock's JSON.
+data Written is Json {
+  party: Name,
+  asset: Name,
+  currency: Name,
+  market_value: Amount,
+  lot: Multiple = cent,
+}
+
+// The agreements are those of the whole book.
+pub fn parse(source: [u8], agreements: [Agreement]) -> Stock {
+  list = json.decode_strict<List<Written>>(source) catch e {
+    fail Invalid { place: e.path, reason: e.reason }
+  }
+
+  parties = Set.of(agreements.flat_map(agreement => [agreement.a.name, agreement.b.name]))
+  for at, written in list {
+    if not parties.has(written.party) {
+      fail Invalid {
+        place: "[{at}].party",
+        reason: "no agreement has a party named {written.party}",
+      }
+    }
+  }
+
+  Stock(list.map(written => Entry {
+    party: written.party,
+    currency: written.currency,
+    left: Holding { asset: written.asset, market_value: written.market_value, lot: written.lot },
+  }))
 }
 
 // Returns true if the party has any entry, even one with nothing left.
