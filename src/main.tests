@@ -1,8 +1,10 @@
 // These tests run the real main on a simulated machine.
 import glue
+import random
 import server/scenarios { CommandResult, run_command, write_file }
 import ./legacy { Legacy }
 import ./model
+import ./stock_model
 
 const sample: [u8] = embed "../examples/book.json"
 
@@ -698,5 +700,32 @@ test "only settle takes a stock" with scenarios {
     expect run_command("settle book.json --stock stock.json") == run_command("settle book.json")
     expect run_command("{each("call", "explain", "probe")} book.json --stock stock.json").exit_code
       == 2
+  })
+}
+
+fn check_settled(options: Str, expected: Str) {
+  result = run_command("settle book.json --stock stock.json {options}")
+  expect result.stdout == expected
+  expect result.exit_code == if expected.contains("short by") { 1 } else { 0 }
+}
+
+test "settle matches the model, for a whole book and for one agreement" with scenarios {
+  with_book(() => {
+    var rng = random.new(each(0..10))
+    for _ in 0..50 {
+      world = stock_model.random_world(edit rng)
+      write_file("book.json", world.book_text())
+      write_file("stock.json", world.stock_text())
+      parts = world.settled()
+      check_settled("", parts.join(""))
+
+      at = rng.below(parts.size)
+      check_settled("--agreement {at}", parts[at])
+
+      var supposed = copy world
+      supposed.deals[at].exposure = rng.below(161) - 80
+      exposure = model.dollars(supposed.deals[at].exposure)
+      check_settled("--agreement {at} --exposure {exposure}", supposed.settled()[at])
+    }
   })
 }
