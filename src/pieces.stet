@@ -13,6 +13,11 @@ pub data Piece {
 // The remainder is the transfer less what the pieces count for. It's negative if they're over.
 pub data Pick { pieces: List<Piece> = [], remainder: Money }
 
+// The market value, in cents, that the pieces take from one holding or entry.
+pub spec fn Pick.promised(self, source: Int) -> Int {
+  @pieces.sum(piece => if piece.source == source { piece.market_value.units } else { 0 })
+}
+
 pub spec fn is_piece_of(holding: Holding, cents: Int) -> Bool {
   0 < cents <= holding.market_value.units
     and (cents % holding.lot.units == 0 or cents == holding.market_value.units)

@@ -2,7 +2,7 @@
 import json { Json }
 import ./agreement { Agreement, Name }
 import ./book { Invalid }
-import ./collateral { Discounts, Holding, Percent, discounted, least_to_cover }
+import ./collateral { Discounts, Holding, Percent, counted, discounted, least_to_cover }
 import ./money { Amount, Money, Multiple, cent }
 import ./pieces { Pick, Piece }
 
@@ -15,7 +15,7 @@ fn Entry.kind(self) -> Kind {
 }
 
 // The entries of one kind. With these, a delivery needn't look through all that earlier ones have
-// used up, or all that it can't use, which would take hours for a large book.
+// used up, or all that it can't use, which would be slow for a large book.
 data Pile {
   sources: List<Size> = [],  // These are positions in the stock, in order.
 
@@ -24,8 +24,23 @@ data Pile {
 }
 
 pub type Stock { pub readonly entries: List<Entry>, parties: Set<Text>, piles: Map<Kind, Pile> }
+  claim every entry in @entries { @parties.has(entry.party) }
+  claim every source in 0..@entries.size {
+    @piles.get(@entries[source].kind()) is some(pile) and pile.sources.has(source)
+  }
+  claim every kind, pile in @piles { pile.is_sound(kind, @entries) }
+
+spec fn Pile.is_sound(self, kind: Kind, entries: [Entry]) -> Bool {
+  (every source in @sources { source < entries.size and entries[source].kind() == kind })
+    and every least, passed in @known_below {
+      passed <= @sources.size
+        and every at in 0..passed { entries[@sources[at]].left.market_value < least }
+    }
+}
 
 pub fn Stock.new(take entries: List<Entry>) -> Stock {
+  claim result.entries == old entries
+
   var piles = Map<Kind, Pile>()
   for source, entry in entries {
     piles.get_or_insert(entry.kind(), Pile {}).sources.push(source)
@@ -68,10 +83,22 @@ pub fn parse(source: [u8], agreements: [Agreement]) -> Stock {
 }
 
 // Returns true if the party has any entry, even one with nothing left.
-pub fn Stock.lists(self, party: Str) -> Bool { @parties.has(party) }
+pub fn Stock.lists(self, party: Str) -> Bool {
+  claim result or every entry in @entries { entry.party != party }
+
+  @parties.has(party)
+}
 
 // Returns the position of the first entry of this kind that still counts for anything.
 fn Stock.first_usable(edit self, kind: Kind, discount: Percent) -> Size? {
+  claim @entries == old @entries
+  claim match result {
+    some(source) => source < @entries.size and @entries[source].kind() == kind
+    none => every entry in @entries {
+      entry.kind() != kind or counted(entry.left.market_value.units, discount) == 0
+    }
+  }
+
   least = try least_to_cover(cent, discount)
   edit pile = @piles.get(kind) else return none
   edit passed = pile.known_below.get_or_insert(least, 0)
@@ -84,6 +111,21 @@ fn Stock.first_usable(edit self, kind: Kind, discount: Percent) -> Size? {
 
 fn is_earlier(first: Size, second: Size) -> Bool { first < second }
 
+// Returns true if the entry could go toward a delivery by this party on these terms.
+pub spec fn Entry.is_usable(self, party: Str, currency: Str, discounts: Discounts) -> Bool {
+  @party == party
+    and @currency == currency
+    and discounts.get(@left.asset) is some(discount)
+    and counted(@left.market_value.units, discount) > 0
+}
+
+// Returns true if nothing but the entry's market value has changed, and that by so many cents.
+pub spec fn Entry.is_less_by(self, before: Entry, cents: Int) -> Bool {
+  @kind() == before.kind()
+    and @left.lot == before.left.lot
+    and @left.market_value.units + cents == before.left.market_value.units
+}
+
 // Takes the pieces of a delivery from the party's entries, in the stock's order.
 pub fn Stock.draw(
   edit self,
@@ -94,9 +136,44 @@ pub fn Stock.draw(
 ) -> Pick {
   require amount > 0
 
+  // Just what's promised leaves the stock.
+  claim @entries.size == old @entries.size
+  claim every source in 0..@entries.size {
+    @entries[source].is_less_by((old @entries)[source], result.promised(source))
+  }
+
+  // Each piece is the party's own, in the currency, and counts as a new holding would.
+  claim every piece in result.pieces {
+    @entries.get(piece.source) is some(entry)
+      and entry.party == party
+      and entry.currency == currency
+      and entry.left.asset == piece.asset
+      and discounts.get(piece.asset) is some(discount)
+      and piece.value.units == counted(piece.market_value.units, discount)
+  }
+
+  // The pieces cover the delivery, unless nothing usable is left.
+  claim result.pieces.sum(piece => piece.value.units) + result.remainder.units == amount.units
+  claim if result.remainder > 0 {
+    every entry in @entries { not entry.is_usable(party, currency, discounts) }
+  }
+
   // This has the first usable entry of each eligible asset.
   var next = Heap<Size>()
   for asset, discount in discounts {
+    invariant @entries == old @entries
+    invariant every queued in next.items() {
+      queued < @entries.size
+        and @entries[queued].party == party
+        and @entries[queued].currency == currency
+    }
+
+    invariant every entry in @entries {
+      if entry.is_usable(party, currency, discounts) and not _rest.has(entry.left.asset) {
+        any queued in next.items() { @entries[queued].left.asset == entry.left.asset }
+      }
+    }
+
     if @first_usable(Kind { party, currency, asset }, discount) is some(source) {
       next.push(source, is_earlier)
     }
@@ -104,6 +181,23 @@ pub fn Stock.draw(
 
   var pick = Pick { remainder: amount }
   while pick.remainder > 0 {
+    invariant @entries.size == old @entries.size
+    invariant every at in 0..@entries.size {
+      @entries[at].is_less_by((old @entries)[at], pick.promised(at))
+    }
+
+    invariant every queued in next.items() {
+      queued < @entries.size
+        and @entries[queued].party == party
+        and @entries[queued].currency == currency
+    }
+
+    invariant every entry in @entries {
+      if entry.is_usable(party, currency, discounts) {
+        any queued in next.items() { @entries[queued].left.asset == entry.left.asset }
+      }
+    }
+
     source = next.pop(is_earlier) else break
     kind = @entries[source].kind()
     discount = discounts.get(kind.asset) else panic("only eligible assets are queued")
