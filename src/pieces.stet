@@ -18,6 +18,26 @@ pub spec fn Pick.promised(self, source: Int) -> Int {
   @pieces.sum(piece => if piece.source == source { piece.market_value.units } else { 0 })
 }
 
+// What an asset counts for, in cents. It counts for nothing if it's ineligible.
+spec fn value_of(asset: Str, market_cents: Int, discounts: Discounts) -> Int {
+  if discounts.get(asset) is some(discount) { counted(market_cents, discount) } else { 0 }
+}
+
+// What the pieces would count for as new holdings, in cents.
+pub spec fn Pick.worth(self, discounts: Discounts) -> Int {
+  @pieces.sum(piece => value_of(piece.asset, piece.market_value.units, discounts))
+}
+
+// What one holding would count for with the pieces taken out, in cents.
+spec fn Pick.value_left_at(self, holdings: [Holding], discounts: Discounts, source: Int) -> Int {
+  holding = holdings.get(source) else return 0
+  value_of(holding.asset, holding.market_value.units - @promised(source), discounts)
+}
+
+pub spec fn Pick.value_left(self, holdings: [Holding], discounts: Discounts) -> Int {
+  range_list(0, holdings.size).sum(source => @value_left_at(holdings, discounts, source))
+}
+
 pub spec fn is_piece_of(holding: Holding, cents: Int) -> Bool {
   0 < cents <= holding.market_value.units
     and (cents % holding.lot.units == 0 or cents == holding.market_value.units)
@@ -64,6 +84,38 @@ fn largest_within(holding: Holding, discount: Percent, limit: Money) -> Amount {
   Rounding { direction: :down, multiple: holding.lot }.apply(holding.market_value - kept)
 }
 
+// A piece of an untouched holding lowers the value of that holding alone.
+proof fn one_more_piece(
+  holdings: [Holding],
+  discounts: Discounts,
+  before: Pick,
+  after: Pick,
+  piece: Piece,
+) {
+  require after.pieces == before.pieces + [piece]
+  require piece.source < holdings.size
+  require every earlier in before.pieces { earlier.source != piece.source }
+
+  spec holding = holdings[piece.source]
+  claim after.value_left(holdings, discounts)
+    == before.value_left(holdings, discounts)
+      - value_of(holding.asset, holding.market_value.units, discounts)
+      + value_of(holding.asset, holding.market_value.units - piece.market_value.units, discounts)
+
+  prove before.promised(piece.source) == 0
+  prove after.promised(piece.source) == piece.market_value.units
+  prove every source in 0..holdings.size {
+    source == piece.source or after.promised(source) == before.promised(source)
+  }
+
+  sum_differs_at(
+    range_list(0, holdings.size),
+    piece.source,
+    source => after.value_left_at(holdings, discounts, source),
+    source => before.value_left_at(holdings, discounts, source),
+  )
+}
+
 // Picks what to hand back from these holdings, in their order.
 pub fn give_back(holdings: [Holding], discounts: Discounts, amount: Money) -> Pick {
   require amount > 0
@@ -81,12 +133,24 @@ pub fn give_back(holdings: [Holding], discounts: Discounts, amount: Money) -> Pi
       and piece.value.units == fall(holding, discount, piece.market_value.units)
   }
 
+  claim every source in 0..holdings.size {
+    result.promised(source) <= holdings[source].market_value.units
+  }
+
   // The value held never falls by more than the call, and the rest is reported as kept back.
+  claim result.value_left(holdings, discounts)
+    == holdings.sum(holding => holding.value(discounts).units)
+      - amount.units
+      + result.remainder.units
   claim result.pieces.sum(piece => piece.value.units) + result.remainder.units == amount.units
   claim result.remainder >= 0
 
   var pick = Pick { remainder: amount }
   for source, holding in holdings {
+    invariant every piece in pick.pieces { piece.source < source }
+    invariant pick.value_left(holdings, discounts)
+      == holdings.sum(each => each.value(discounts).units) - amount.units + pick.remainder.units
+
     if pick.remainder == 0 { break }
     discount = discounts.get(holding.asset) else continue
     held = discounted(holding.market_value, discount)
@@ -94,8 +158,10 @@ pub fn give_back(holdings: [Holding], discounts: Discounts, amount: Money) -> Pi
     if held == 0 or market_value == 0 { continue }
 
     value = held - discounted(holding.market_value - market_value, discount)
+    spec before = pick
     pick.pieces.push(Piece { source, asset: holding.asset, market_value, value })
     pick.remainder -= value
+    proof one_more_piece(holdings, discounts, before, pick, pick.pieces[pick.pieces.size - 1])
   }
 
   pick
