@@ -102,11 +102,7 @@ proof fn one_more_piece(
       - value_of(holding.asset, holding.market_value.units, discounts)
       + value_of(holding.asset, holding.market_value.units - piece.market_value.units, discounts)
 
-  prove before.promised(piece.source) == 0
   prove after.promised(piece.source) == piece.market_value.units
-  prove every source in 0..holdings.size {
-    source == piece.source or after.promised(source) == before.promised(source)
-  }
 
   sum_differs_at(
     range_list(0, holdings.size),

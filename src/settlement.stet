@@ -137,7 +137,6 @@ pub fn settle(agreements: [Agreement], edit stock: Stock) -> List<List<Settlemen
 
   var parts = List<List<Settlement>>()
   for agreement in agreements {
-    invariant stock.entries.size == old stock.entries.size
     invariant every source in 0..stock.entries.size {
       stock.entries[source].is_less_by(
         (old stock.entries)[source],

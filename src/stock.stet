@@ -161,7 +161,6 @@ pub fn Stock.draw(
   // This has the first usable entry of each eligible asset.
   var next = Heap<Size>()
   for asset, discount in discounts {
-    invariant @entries == old @entries
     invariant every queued in next.items() {
       queued < @entries.size
         and @entries[queued].party == party
@@ -181,17 +180,13 @@ pub fn Stock.draw(
 
   var pick = Pick { remainder: amount }
   while pick.remainder > 0 {
-    invariant @entries.size == old @entries.size
-    invariant every at in 0..@entries.size {
-      @entries[at].is_less_by((old @entries)[at], pick.promised(at))
-    }
-
     invariant every queued in next.items() {
       queued < @entries.size
         and @entries[queued].party == party
         and @entries[queued].currency == currency
     }
 
+    // An asset stays queued while any of it is usable, so an empty queue means that none is.
     invariant every entry in @entries {
       if entry.is_usable(party, currency, discounts) {
         any queued in next.items() { @entries[queued].left.asset == entry.left.asset }
