@@ -1,6 +1,6 @@
 # Collateral calls from contract terms
 
-Works out the collateral that's owed under each agreement, from the steps that the agreement declares. It also finds the exposures at which the documentation unit's old Python function, legacy/margin_call.py, asks for something else, and prints worked examples of them.
+Works out the collateral that's owed under each agreement, from the steps that the agreement declares, and the assets that settle it. It also finds the exposures at which the documentation unit's old Python function, legacy/margin_call.py, asks for something else, and prints worked examples of them.
 
 ## Running it
 Build it with `stet build`, which needs Python 3.11 or later and a C compiler. Keep tmp/main.foreign beside the program.
@@ -8,20 +8,21 @@ Build it with `stet build`, which needs Python 3.11 or later and a C compiler. K
     tmp/main call examples/book.json      # the transfers that are due
     tmp/main explain examples/book.json   # the same, with the working
     tmp/main probe examples/book.json     # where the old function differs, and why
+    tmp/main settle examples/book.json --stock examples/stock.json   # the assets to move
     tmp/main call examples/book.json --agreement birch --exposure 8154000
 
 The last one prints:
 
     birch: Birch Capital delivers USD 250,000.00 to Alder Bank
 
-`call` also warns on standard error of each ineligible holding with a market value above zero, whether or not a transfer is due. An asset with a discount of 100% is eligible. The warnings come in the book's order, with a's holdings before b's, and don't change the exit code. Here there's one:
+`call` and `settle` also warn on standard error of each ineligible holding with a market value above zero, whether or not a transfer is due. An asset with a discount of 100% is eligible. The warnings come in the book's order, with a's holdings before b's, and don't change the exit code. Here there's one:
 
     collateral: birch: Alder Bank holds equity worth USD 500,000.00, which is ineligible
 
-Each command takes `--agreement` to pick one agreement, and then `--exposure` to replace its exposure. The exit code is 0 on success, 1 if `probe` found a dispute, 2 for a mistake in the book or the command line or if main.foreign is missing, and 3 if Python failed or output was lost.
+Each command takes `--agreement` to pick one agreement, and then `--exposure` to replace its exposure. The exit code is 0 on success, 1 if `probe` found a dispute or `settle` printed a delivery that's short, 2 for a mistake in the book, the stock or the command line or if main.foreign is missing, and 3 if Python failed or output was lost.
 
 ## The book
-A book is a JSON list of agreements, as in examples/book.json. Each has a `name`, a `currency`, two parties `a` and `b`, the `exposure` that b owes a (negative if a owes b), and its `steps`. A party has a `name`, and may have a `rating` from AAA to D and a list of the assets that it `holds` from the other party. A book is refused whole if an agreement's name, its currency or a party's name is blank, or if an agreement's two parties have the same name. One party may be in many agreements.
+A book is a JSON list of agreements, as in examples/book.json. Each has a `name`, a `currency`, two parties `a` and `b`, the `exposure` that b owes a (negative if a owes b), and its `steps`. A party has a `name`, and may have a `rating` from AAA to D and a list of the assets that it `holds` from the other party. A holding has an `asset` and a `market_value`, and may have a `lot`, which only `settle` uses. A book is refused whole if an agreement's name, its currency or a party's name is blank, or if an agreement's two parties have the same name. One party may be in many agreements.
 
 The steps go in this order, except that the first two may be swapped. Only `collateral` is required. All but `rounding` give a term for `a` and one for `b`.
 
@@ -32,6 +33,28 @@ The steps go in this order, except that the first two may be swapped. Only `coll
 | `collateral` | `{"cash": 0, "treasury": 2}` | Takes off the value held. It lists what the party may give, with each discount in percent. Anything else is ineligible. |
 | `minimum` | `250000` | Drops a delivery or a return by the party if the unrounded amount is smaller. |
 | `rounding` | `{"direction": "up", "multiple": 10000}`, for `deliveries` and for `returns` | Rounds `up`, `down` or to the `nearest` multiple. |
+
+## Settling in assets
+`settle` prints what `call` does, with each transfer's assets beneath it. For the example book and stock, that's:
+
+    birch: no transfer
+    cedar: Cedar Fund delivers EUR 500,000.00 to Alder Bank
+      choice: cash worth 500,000.00
+    damson: Alder Bank returns GBP 291,000.00 to Damson Securities
+      gilt worth 300,000.00, counting for 291,000.00
+    damson: Alder Bank delivers GBP 1,250,000.00 to Damson Securities
+      cash worth 400,000.00, counting for 400,000.00
+      gilt worth 880,000.00, counting for 853,600.00
+      over by 3,600.00
+
+**The stock** is a JSON list of what parties have free to give, most preferred first, as in examples/stock.json. Each entry has a `party`, an `asset`, a `currency` and a `market_value`, and may have a `lot`. That's the market value of the smallest unit that can move, which is above zero, and 0.01 by default. A stock is refused whole for any mistake, such as an unknown field, a blank name or currency, a figure that a book would refuse, or a party that's in none of the book's agreements.
+
+A *piece* of an entry or a holding is a whole number of lots, or all that's left of it. An entry or holding is skipped if it's ineligible, or if all that's left counts for nothing. Minimums and rounding aren't applied again to pieces.
+- **A delivery** draws on the giver's entries in the agreement's currency, in the stock's order, until it's covered. From each it takes the smallest piece that covers what's still owed, or else all that's left. A piece counts as a new holding would. A last line gives any difference, as `over by` or `short by`.
+- **A giver with no entry at all** gets choices, as does every giver without `--stock`. For each asset on its list, that's the least market value that covers the whole delivery, unless it would be over 1,000,000,000,000,000. With no choice, the delivery is `short by` its whole amount.
+- **A return** draws on the holder's holdings, in the book's order, until nothing is left to return. From each it takes the largest piece that counts for no more than is still to be returned. A piece counts for the fall in its holding's discounted value. What lots leave over is `kept back`.
+
+One stock serves the whole book, in the book's order. What one agreement takes is gone for the next, even if it ends short, and nothing that's delivered or returned joins the stock. **Another order of the agreements or of the stock might avoid a shortfall,** and `settle` doesn't look for one. With `--agreement`, the earlier agreements still draw on the stock first.
 
 ## Reading a probe
 `probe` takes each party in turn as the holder of collateral, with each threshold that a rating could give the other. It asks both calculations about the cents around the threshold, each minimum, the point of balance, the nearest rounding steps and the point where the old answer passes the agreement's under the threshold. An exposure in its report is what the holder is owed.
@@ -56,6 +79,14 @@ The Python function only gives an amount. Its working and the reasons come from 
 - A rating gets the threshold of the best band that it reaches, and any other party gets the base. The order of the ratings is only tested.
 - A larger exposure never leaves the holder with less, and working out a transfer never overflows or crashes.
 
+**Settling.** These start from the agreements and the stock's entries as they've been read, and stop at the pieces and choices, before they're printed.
+- An agreement's settlements are for just the transfers that are due.
+- Across the whole book, no more of a stock entry is promised than there is. A delivery takes from the stock just what it promises, and nothing joins the stock.
+- A delivery's pieces are the giver's own, eligible and in the agreement's currency. They count for at least the call, unless it's marked short, and then the giver has nothing usable left.
+- Each choice is the least of an eligible asset that covers the delivery, and no asset that could cover it within the limit is left out of a list of choices.
+- A return takes whole lots or all of a holding, and never more than there is. It never lowers the value held by more than the call.
+- The cut of one entry is its smallest piece that covers what's owed, or else all of it. The cut of one holding is its largest piece that counts for no more than is owed. Which entries and holdings are cut, in what order, and when that stops are only tested.
+
 **The probe.** These stop at the list of disputed ranges, before it's printed.
 - No rating of either party is left out, and each is taken with the threshold that it brings. Where its probes fall is only tested.
 - At every cent of a range that has causes, the agreement differs from the copy of the old function in src/faults.stet. That the Python function matches this copy between two probes is only tested.
@@ -63,10 +94,11 @@ The Python function only gives an amount. Its working and the reasons come from 
 - Every disputed probe around a boundary is in a range, and no other is. A range has the causes of all its probes, and no others.
 
 ## What's only tested
-The model in src/model.tests works in whole cents, and shares no code with the program.
+The models in src/model.tests and src/stock_model.tests work in whole cents, and share no code with the program.
 - Decoding the JSON, refusing a blank name or two agreements with one name, and that a step which isn't declared has no effect.
 - All that's printed, and the exit codes. The model checks the calls for 3,000 agreements, each written both ways round, and each line of `explain` for 1,000. For 300, it checks the probe's verdict, each cell of its tables and each line of its worked examples.
-- That `call` warns of just the right holdings, in order, on drawn books, and that a printed call has its agreement, its currency and two different names.
+- Reading or refusing a stock, who gets choices, and all that `settle` prints. Its output and exit code are compared with a model that tries every piece, for 500 books, whole and with `--agreement` and `--exposure`.
+- That `call` and `settle` warn of just the right holdings, in order, on drawn books, and that a printed call has its agreement, its currency and two different names.
 - That the working leads to its result. A test does what each line says, knowing nothing of the terms, for the agreement and for the old function.
 - That each boundary is probed, that no dispute is missed unless it's down to the rounding of returns alone and the report says that those recur and can go on past a row, and so that an agreement is never wrongly called clean. On agreements of a few cents, the probes and ranges are compared with the real Python function at every exposure.
 - That a probe's causes are the fewest faults that give the old answer, and that today's call is probed at today's exposure and rating.
