@@ -78,6 +78,18 @@ fn settle_leg(agreement: Agreement, holder: Side, edit stock: Stock) -> Settleme
     }
   }
 
+  // Nobody promises what's another party's, in another currency, or ineligible.
+  claim if result is some(settled)
+      and settled.transfer.kind is :deliver
+      and settled.assets is :picked(pick) {
+    every piece in pick.pieces {
+      stock.entries.get(piece.source) is some(entry)
+        and entry.party == giver.name
+        and entry.currency == agreement.currency
+        and giver.may_give.has(entry.left.asset)
+    }
+  }
+
   // A giver is never called short while it has something usable.
   claim if result is some(settled) and settled.is_short() {
     every entry in stock.entries {
@@ -110,11 +122,14 @@ spec fn total_drawn(settlements: [Settlement], source: Int) -> Int {
   settlements.sum(settled => settled.drawn(source))
 }
 
-fn settle_agreement(agreement: Agreement, edit stock: Stock) -> List<Settlement> {
-  // Each transfer that's due is settled once.
-  claim result.map(settled => settled.transfer)
+// Returns true if each transfer that's due is settled once, and no other is.
+spec fn are_for(settlements: [Settlement], agreement: Agreement) -> Bool {
+  settlements.map(settled => settled.transfer)
     == [agreement.transfer(:a), agreement.transfer(:b)].filter_map(due => due)
+}
 
+fn settle_agreement(agreement: Agreement, edit stock: Stock) -> List<Settlement> {
+  claim are_for(result, agreement)
   claim stock.entries.size == old stock.entries.size
   claim every source in 0..stock.entries.size {
     stock.entries[source].is_less_by((old stock.entries)[source], total_drawn(result, source))
@@ -129,6 +144,7 @@ fn settle_agreement(agreement: Agreement, edit stock: Stock) -> List<Settlement>
 // Returns each agreement's settlements. One stock serves them all, in their order.
 pub fn settle(agreements: [Agreement], edit stock: Stock) -> List<List<Settlement>> {
   claim result.size == agreements.size
+  claim every at in 0..agreements.size { are_for(result[at], agreements[at]) }
 
   // No more of an entry is promised than there is, across the whole book.
   claim every source, entry in old stock.entries {
