@@ -1,15 +1,14 @@
 # Notes
 
 ## Open questions
-- Does the stock's "blank name" cover an asset's name? It's taken to, since a piece's line couldn't say what to deliver. A book still accepts a blank asset.
-- Does the limit on the total of a party's holdings apply to its stock? It's taken not to, since the ticket speaks only of figures, and the entries may be in several currencies.
+- What should happen when the excess is more than the value held, because some of it is still awaited? Counting the two together would return collateral that hasn't arrived, against rule 2. So the return is cut to the value held, and there's none if nothing is held. The rest is called back once it's in `holds`. The old function has no such limit, so `probe` reports those returns as "returned more than is held".
 
 ## Rules that must always hold
 1. Nobody is asked for a transfer when the unrounded amount is below their minimum, even for a last balance.
-2. Nobody is asked to return more than they hold.
+2. Nobody is asked to return more than they hold. What they await isn't held.
 3. An ineligible asset counts for nothing.
 4. Swapping the two parties and their terms reverses each transfer, and leaves its amount alone.
-5. An amount that reaches the minimum is called for, rounded as the agreement declares for that kind of transfer.
+5. An amount that reaches the minimum is called for, rounded as the agreement declares for that kind of transfer, so far as rule 2 allows.
 6. An exposure is reported as disputed only if the old function and the agreement really differ there, and an agreement on which they differ is never reported as clean. A dispute goes unlisted only if the rounding of returns is all that's behind it, and the report says that those recur and can go on past the ends of a row. This speaks of the old function as it stands in legacy/margin_call.py.
 7. The printed working has the agreement's own figures, and doing what its lines say leads to its result.
 8. The threshold and the independent amount are applied in the order that the agreement declares.
@@ -18,19 +17,22 @@
 11. No more of a stock entry or a holding is promised than there is, across the whole book.
 12. A delivery's pieces count for at least the call, unless it's reported short with nothing usable left.
 13. A return never lowers the value held by more than the call.
+14. No delivery is called while the value held and the value awaited together cover the collateral required.
+15. A book in which nothing is awaited gets the same output as it did before a party could have `awaiting`.
 
 ## Other rules
-- The old function is given the threshold in force and the discounted value held, so a dispute is never about those figures.
+- The old function is given the threshold in force and, as the value held, the discounted value held plus the value awaited. So a dispute is never about how those figures were worked out.
 - Each party's collateral is worked out separately, with its own test of the minimum. So when the exposure changes sides, one party may both return and deliver.
 - An amount exactly at the minimum is transferred, even if rounding then takes it below the minimum. An amount that rounds to zero isn't.
 - To the nearest multiple, a half rounds up.
-- "What is held" is the discounted value of the eligible assets. A return that would round to more is cut to that value, even if it isn't a multiple.
+- "What is held" is the discounted value of the eligible assets. A return that would come to more is cut to that value, even if it isn't a multiple or is below the minimum.
+- The unrounded amount is the collateral required, less the value held and the value awaited. What's awaited takes no discount, and nothing from the stock.
 - Each holding's discounted value is rounded down to a cent, before anything is added up or compared with a minimum.
 - An asset is eligible only if the giver's list has exactly its name.
 - A party has one rating, on the scale of S&P and Fitch. An unrated party gets the base threshold.
 - All of an agreement's figures are in its one currency, with at most two decimal places, and a discount has at most four. More are refused, and never rounded.
-- No figure, nor the total of a party's holdings, may exceed 1,000,000,000,000,000, so that no sum can overflow. In a probe, "up to" and "from" reach that limit. An exposure that's over it is refused with its range.
-- A name that has only white space and zero-width characters is blank.
+- No figure, nor the total of a party's holdings at market value and what it awaits, may exceed 1,000,000,000,000,000, so that no sum can overflow. In a probe, "up to" and "from" reach that limit. An exposure that's over it is refused with its range. A stock's total has no limit.
+- A name that has only white space and zero-width characters is blank. A blank asset is refused in a stock, but not in a book.
 - Two parties have the same name if it's printed the same, and every control character is printed as U+FFFD. Names that differ in case or spacing are different. A stock's names have to match the book's exactly, and not just print the same.
 - A book with any mistake is refused whole. That includes an unknown field, a repeated step and two agreements with one name.
 - A `lot` is a figure like any other, so a bad one in a book is refused even by the commands that ignore it. It may be larger than its entry or holding, which then moves whole or not at all.
