@@ -38,7 +38,7 @@ test "a walk through every cent finds no boundary that isn't probed on both side
   set_time_limit(120s)
   var rng = random.new(1)
   exposures = small.exposures()
-  for _ in 0..300 {
+  for _ in 0..600 {
     terms = small.random_terms(edit rng)
     points = probe_points(terms)
     old_terms = Terms { ..terms, order: :independent_amount_first, returns: terms.deliveries }

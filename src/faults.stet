@@ -12,12 +12,13 @@ pub table Fault     | title: Str {
   returns_too_much  | "returned more than is held"
 }
 
-// The old function has room for one minimum and one rounding, and is given a delivery's.
+// The old function has room for one minimum and one rounding, and is given a delivery's. It has no
+// room for what's awaited, and is told that it's held.
 pub fn legacy_inputs(terms: Terms) -> legacy.Inputs {
   legacy.Inputs {
     threshold: if terms.threshold is :limited(limit) { limit } else { none },
     independent_amount: terms.independent_amount,
-    held: terms.held,
+    held: terms.cover(),
     minimum: terms.deliveries.minimum,
     rounding: terms.deliveries.rounding,
   }

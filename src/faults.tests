@@ -27,6 +27,13 @@ test "each dispute is put down to the faults that it needs, and no others" {
     and found.has(:threshold_last)
 }
 
+test "the old function is told that what's awaited is held, and so returns it" {
+  terms = Terms { ..sample, awaited: 550 }
+  expect legacy.ask(legacy_inputs(terms), [0, 2000, 2300]) == [-1000, 0, 300]
+  expect causes_at(terms, 0) == [:returns_too_much]
+  expect causes_at(terms, each(2000, 2300)) == []
+}
+
 test "an answer that the old function isn't known to give has no explanation" {
   expect causes(sample, 1699.99, 400) is none
 

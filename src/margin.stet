@@ -34,9 +34,13 @@ pub data Terms {
   threshold: Threshold,          // This is the giver's.
   independent_amount: Exposure,  // This is the giver's, less the holder's.
   held: Amount,                  // This is after discounts.
+  awaited: Amount = 0,           // The holder has called for this, and not yet received it.
   deliveries: TransferTerms,
   returns: TransferTerms,
-}
+} where held + awaited <= max_amount
+
+// Returns what counts toward the collateral required. Only the part that's held can be returned.
+pub fn Terms.cover(self) -> Amount { @held + @awaited }
 
 // Returns the part of an amount that's over the threshold.
 pub fn Threshold.excess(self, amount: Balance) -> Money {
@@ -73,7 +77,7 @@ pub fn Terms.required(self, exposure: Exposure) -> Money {
 }
 
 // Returns the unrounded amount. It's negative if the holder has too much.
-pub fn Terms.shortfall(self, exposure: Exposure) -> Money { @required(exposure) - @held }
+pub fn Terms.shortfall(self, exposure: Exposure) -> Money { @required(exposure) - @cover() }
 
 // Returns what the giver delivers, or what the holder returns if it's negative.
 pub fn Terms.movement(self, exposure: Exposure) -> Balance {
@@ -83,7 +87,10 @@ pub fn Terms.movement(self, exposure: Exposure) -> Balance {
   claim if result > 0 { owed > 0 and owed >= @deliveries.minimum }
   claim if result < 0 { owed < 0 and -owed >= @returns.minimum }
 
-  // A return never exceeds what is held.
+  // Nothing is called for again while it's on its way.
+  claim if @held + @awaited >= @required(exposure) { result <= 0 }
+
+  // A return never exceeds what is held, however much is awaited.
   claim -result <= @held
 
   // What reaches the minimum is called for, rounded as that kind of transfer is.
@@ -91,13 +98,13 @@ pub fn Terms.movement(self, exposure: Exposure) -> Balance {
   claim if -owed >= @returns.minimum { -result == min(@returns.rounding.apply(-owed), @held) }
 
   // With the usual rounding, deliveries up and returns down, a transfer never leaves the holder
-  // with less than it should have.
+  // with less than it should have, once what it awaits has arrived.
   claim if result > 0 and @deliveries.rounding.direction is :up {
-    @held + result >= @required(exposure)
+    @held + @awaited + result >= @required(exposure)
   }
 
   claim if result < 0 and @returns.rounding.direction is :down {
-    @held + result >= @required(exposure)
+    @held + @awaited + result >= @required(exposure)
   }
 
   shortfall = @shortfall(exposure)

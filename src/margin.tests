@@ -27,6 +27,19 @@ test "a last balance below the minimum stays" {
   expect Terms { ..sample, held: 119.99 }.movement(0) == 0
 }
 
+test "what's awaited counts toward both minimums, as what's held does" {
+  terms = Terms { ..sample, awaited: 600 }
+  expect terms.movement(2299.99) == 0 and terms.movement(2300) == 300
+  expect terms.movement(1930.01) == 0 and terms.movement(1930) == -100
+}
+
+test "what's awaited is never returned" {
+  terms = Terms { ..sample, awaited: 600 }
+  expect terms.movement(each(1600, 1550, -max_amount)) == -450
+  expect Terms { ..terms, held: 0.01 }.movement(0) == -0.01
+  expect Terms { ..terms, held: 0 }.movement(0) == 0
+}
+
 test "the declared order decides whether the threshold absorbs an independent amount" {
   absorbed = Terms { ..sample, independent_amount: 300 }
   on_top = Terms { ..absorbed, order: :threshold_first }

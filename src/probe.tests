@@ -57,6 +57,13 @@ test "a range is reported whole, though its amounts vary" {
   expect ranges(terms) == [(5750.01, 5900)]
 }
 
+test "the old function's return of what's awaited is listed whole" {
+  unrounded = TransferTerms {}
+  terms = Terms { ..sample, held: 450, awaited: 600, deliveries: unrounded, returns: unrounded }
+  expect ranges(terms) == [(-money.max_amount, 1599.99)]
+  expect ranges(Terms { ..terms, held: 0 }) == [(-money.max_amount, 1599.99)]
+}
+
 test "a dispute under the threshold is listed whole, though the old answer passes the agreed one" {
   terms = Terms {
     order: :threshold_first,
@@ -125,7 +132,7 @@ test "with one rounding for both, every dispute is listed" (drawn: SmallTerms) {
 test "both hold for evenly spread terms" {
   set_time_limit(120s)
   var rng = random.new(1)
-  for _ in 0..500 {
+  for _ in 0..1000 {
     var terms = small.random_terms(edit rng)
     check_against_every_exposure(terms)
     terms.returns.rounding = terms.deliveries.rounding
@@ -137,7 +144,7 @@ test "both hold for evenly spread terms" {
 test "they hold where only one kind of transfer is rounded" {
   set_time_limit(120s)
   var rng = random.new(2)
-  for _ in 0..500 {
+  for _ in 0..1000 {
     terms = small.random_terms(edit rng)
     unrounded = TransferTerms { minimum: Money.units(rng.below(5)) }
     check_against_every_exposure(Terms { ..terms, deliveries: unrounded })
@@ -150,7 +157,7 @@ test "they hold up to the largest exposure" {
   set_time_limit(120s)
   var rng = random.new(3)
   exposures = small.exposures().filter_map(exposure => Exposure.of(money.max_amount - exposure))
-  for _ in 0..500 {
+  for _ in 0..1000 {
     var terms = small.random_terms(edit rng)
     terms.threshold = :limited(money.max_amount - Money.units(rng.below(60)))
     check_against(terms, exposures)

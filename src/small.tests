@@ -14,6 +14,7 @@ pub data SmallTerms {
   giver_amount: Cents,
   holder_amount: Cents,
   held: Cents,
+  awaited: Cents,
   deliveries: SmallTransfer,
   returns: SmallTransfer,
 }
@@ -31,6 +32,7 @@ pub fn SmallTerms.terms(self) -> Terms {
     threshold: if @threshold is some(limit) { :limited(Money.units(limit)) } else { :unlimited },
     independent_amount: Money.units(@giver_amount - @holder_amount),
     held: Money.units(@held),
+    awaited: Money.units(@awaited),
     deliveries: @deliveries.terms(),
     returns: @returns.terms(),
   }
@@ -39,7 +41,7 @@ pub fn SmallTerms.terms(self) -> Terms {
 // Returns every cent from well below the lowest boundary to well above the highest.
 pub fn exposures() -> List<Exposure> {
   var all = List<Exposure>()
-  for cents in -60..=220 { all.push(Money.units(cents)) }
+  for cents in -60..=260 { all.push(Money.units(cents)) }
   all
 }
 
@@ -59,6 +61,7 @@ pub fn random_terms(edit rng: random.Rng) -> Terms {
     giver_amount: rng.below(41),
     holder_amount: rng.below(41),
     held: rng.below(41),
+    awaited: if rng.below(2) == 0 { 0 } else { rng.below(41) },
     deliveries: random_transfer(edit rng),
     returns: random_transfer(edit rng),
   }.terms()

@@ -62,11 +62,10 @@ fn unrounded(terms: Terms, exposure: Exposure) -> List<Line> {
     lines.insert(if is_last { 2 } else { 1 }, line(label, terms.independent_amount))
   }
 
-  lines + [
-    line("Collateral required", terms.required(exposure)),
-    line("Less the value held", terms.held),
-    line("Unrounded amount", terms.shortfall(exposure)),
-  ]
+  lines.push(line("Collateral required", terms.required(exposure)))
+  lines.push(line("Less the value held", terms.held))
+  if terms.awaited > 0 { lines.push(line("Less the value awaited", terms.awaited)) }
+  lines + [line("Unrounded amount", terms.shortfall(exposure))]
 }
 
 fn minimum_line(minimum: Amount, size: Money) -> Line {

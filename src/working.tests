@@ -42,6 +42,13 @@ test "a return says when it's limited to what's held" {
       + "Result: return 450.00"
 }
 
+test "what's awaited has its own line, and doesn't raise the limit on a return" {
+  expect joined(agreed(Terms { ..sample, awaited: 600 }, 0)[4..])
+    == "Less the value held: 450.00; Less the value awaited: 600.00; Unrounded amount: -1,050.00; "
+      + "Minimum, which is met: 250.00; Rounded up to a multiple of 100.00: 1,100.00; "
+      + "Limited to the value held: 450.00; Result: return 450.00"
+}
+
 test "no working is made up for an answer that the known faults don't explain" {
   unexplained = Probe { exposure: 0, agreed: -450, old_answer: 7, causes: none }
   expect joined(old_function(sample, unexplained)) == "Result: deliver 7.00"
@@ -82,6 +89,7 @@ fn follow(lines: [Line]) -> Money {
         held = amount
         total -= held
       }
+      "Less the value awaited" => total -= amount
       "Unrounded amount" => {
         expect amount == total
         is_return = total < 0
@@ -123,7 +131,7 @@ test "the lines lead to the result, at any size" (terms: Terms, exposure: Exposu
 test "the lines lead to the result at every cent of evenly spread terms" {
   set_time_limit(120s)
   var rng = random.new(1)
-  for _ in 0..100 {
+  for _ in 0..200 {
     follow_both_ways(small.random_terms(edit rng), small.exposures())
   }
 }
