@@ -23,11 +23,12 @@ pub data Party {
   name: Name,
   rating: Rating? = none,
   holds: Holdings = [],  // The other party handed these over.
+  awaiting: Amount = 0,  // This has been called from the other party, and hasn't arrived.
   independent_amount: Amount = 0,
   threshold: Schedule = Schedule {},
   may_give: Discounts = Map(),
   minimum: Amount = 0,
-}
+} where collateral.is_within_limit(holds, awaiting)
 
 pub data Agreement {
   name: Name,
@@ -71,6 +72,7 @@ pub fn Agreement.terms(self, holder_side: Side) -> Terms {
     threshold: giver.threshold.threshold_for(giver.rating),
     independent_amount: giver.independent_amount - holder.independent_amount,
     held: collateral.total_value(holder.holds, giver.may_give),
+    awaited: holder.awaiting,
     deliveries: TransferTerms { minimum: giver.minimum, rounding: @delivery_rounding },
     returns: TransferTerms { minimum: holder.minimum, rounding: @return_rounding },
   }
@@ -95,14 +97,18 @@ spec fn Declared.after_threshold(self, amount: Money) -> Money {
   if threshold is :limited(limit) and amount > limit { amount - limit } else { 0 }
 }
 
-spec fn Declared.unrounded(self, order: Order) -> Money {
+spec fn Declared.required(self, order: Order) -> Money {
   independent = @giver.independent_amount - @holder.independent_amount
   owed = match order {
     :independent_amount_first => @after_threshold(@exposure + independent)
     :threshold_first => @after_threshold(@exposure) + independent
   }
 
-  max(owed, 0) - @held()
+  max(owed, 0)
+}
+
+spec fn Declared.unrounded(self, order: Order) -> Money {
+  @required(order) - @held() - @holder.awaiting
 }
 
 // Returns the transfer that's due on the leg on which this party is secured.
@@ -115,6 +121,11 @@ pub fn Agreement.transfer(self, holder: Side) -> Transfer? {
   // Nobody is asked for a transfer when the unrounded amount is below their own minimum.
   claim if result is some(due) {
     max(unrounded, -unrounded) >= if due.from is :a { @a.minimum } else { @b.minimum }
+  }
+
+  // No delivery is called while what's held and what's awaited cover the collateral required.
+  claim if result is some(due) and due.kind is :deliver {
+    leg.held() + leg.holder.awaiting < leg.required(@order)
   }
 
   // Only the holder returns anything, and never more than its eligible holdings count for.

@@ -15,7 +15,9 @@ data Entry is Json {
   steps: List<Step>,
 }
 
-data PartyEntry { name: Name, rating: Rating?, holds: Holdings = [] }
+data PartyEntry { name: Name, rating: Rating?, holds: Holdings = [], awaiting: Amount = 0 }
+  where collateral.is_within_limit(holds, awaiting),
+    "holds and awaiting must add up to at most 1000000000000000.00"
 
 type Step =
   | independent_amount(Amounts)
@@ -108,7 +110,10 @@ spec fn ScheduleEntry.is_read_as(self, schedule: Schedule) -> Bool {
 }
 
 spec fn PartyEntry.is_read_as(self, party: Party) -> Bool {
-  party.name == @name and party.rating == @rating and party.holds == @holds
+  party.name == @name
+    and party.rating == @rating
+    and party.holds == @holds
+    and party.awaiting == @awaiting
 }
 
 // Returns true if the agreement has this step's terms, each for its own party or kind of transfer.
@@ -196,7 +201,9 @@ fn Entry.agreement(self) -> Agreement {
   agreement
 }
 
-fn PartyEntry.party(self) -> Party { Party { name: @name, rating: @rating, holds: @holds } }
+fn PartyEntry.party(self) -> Party {
+  Party { name: @name, rating: @rating, holds: @holds, awaiting: @awaiting }
+}
 
 fn ScheduleEntry.schedule(self) -> Schedule {
   claim @is_read_as(result)

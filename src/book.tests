@@ -67,6 +67,46 @@ test "a holding's lot is a cent unless it's given" {
   expect parse(source)[0].a.holds[0].lot == 2.50
 }
 
+// Alder's holdings have a market value of 10, and count for 9.75.
+fn book_awaiting(a: Str, b: Str) -> Text {
+  full_book()
+    .replace(`"Alder"`, `"Alder", "awaiting": ` + a)
+    .replace(`"Birch"`, `"Birch", "awaiting": ` + b)
+}
+
+test "each party awaits its own amount, which is zero unless it's given" {
+  read_back = parse(book_awaiting("11", "12.50"))[0]
+  expect read_back.a.awaiting == 11 and read_back.b.awaiting == 12.50
+  expect parse(book_awaiting("0", "0.00")) == parse(full_book())
+}
+
+test "what's awaited is refused as any other figure is" {
+  (bad, reason) = each(
+    ("-0.01", "must be 0 to 1000000000000000"),
+    ("1000000000000000.01", "must be 0 to 1000000000000000"),
+    ("0.001", "must have at most 2 digits after the point"),
+  )
+
+  expect refusal(book_awaiting("0", bad)) == "[0].b.awaiting: {reason}"
+}
+
+test "what's awaited has to be a number" {
+  expect refusal(book_awaiting(each("null", `"unlimited"`, "[]"), "0"))
+    .starts_with("[0].a.awaiting: ")
+}
+
+test "what a party awaits shares one limit with the market value of its own holdings" {
+  expect parse(book_awaiting("999999999999990", "1000000000000000")) succeeds
+  expect refusal(book_awaiting("999999999999990.01", "0"))
+    == "[0].a: holds and awaiting must add up to at most 1000000000000000.00"
+}
+
+test "holdings that are over the limit by themselves are blamed alone" {
+  second = `"market_value": 10}, {"asset": "share", "market_value": 999999999999990.01`
+  expect refusal(full_book().replace(`"market_value": 10`, second))
+    == "[0].a.holds: must add up to at most 1000000000000000.00"
+}
+
 test "the threshold may be declared ahead of the independent amount" {
   source = book_with([threshold_step, independent_step, collateral_step])
   expect parse(source)[0].order == :threshold_first

@@ -17,6 +17,11 @@ pub type Holdings = List<Holding>
   where it.sum(holding => i128(holding.market_value.units)) <= max_amount.units,
     "must add up to at most 1000000000000000.00"
 
+// What a party awaits counts toward the limit on its holdings.
+pub fn is_within_limit(holdings: Holdings, awaiting: Amount) -> Bool {
+  holdings.sum(holding => i128(holding.market_value.units)) + awaiting.units <= max_amount.units
+}
+
 // What a market value counts for, in cents. Claims use this, and not the code below.
 pub spec fn counted(market_cents: Int, discount: Percent) -> Int {
   market_cents * (1_000_000 - discount.units) / 1_000_000

@@ -729,3 +729,107 @@ test "settle matches the model, for a whole book and for one agreement" with sce
     }
   })
 }
+
+// Returns an agreement with Alder, under which either party may give cash or gilts. The fields are
+// each party's after its name. Its parts have ' in place of JSON's quotes.
+fn with_alder(
+  other: Str,
+  exposure: Str,
+  alder_fields: Str = "",
+  other_fields: Str = "",
+  steps: Str = cash_or_gilts,
+) -> Text {
+  source = "\{'name': '{other.lower_ascii()}', 'currency': 'GBP', 'exposure': {exposure}, "
+    + "'a': \{'name': 'Alder'{alder_fields}}, 'b': \{'name': '{other}'{other_fields}}, "
+    + "'steps': [{steps}]}"
+  source.replace("'", `"`)
+}
+
+const cash_or_gilts =
+  `{'step': 'collateral', 'a': {'cash': 0, 'gilt': 3}, 'b': {'cash': 0, 'gilt': 3}}`
+
+const usual_steps = cash_or_gilts
+  + `, {'step': 'minimum', 'a': 100000, 'b': 100000},`
+  + ` {'step': 'rounding', 'deliveries': {'direction': 'up', 'multiple': 10000},`
+  + ` 'returns': {'direction': 'down', 'multiple': 10000}}`
+
+fn awaits(amount: Str) -> Text { ", 'awaiting': {amount}" }
+
+fn holds_one(asset: Str, market_value: Str) -> Text {
+  ", 'holds': [\{'asset': '{asset}', 'market_value': {market_value}}]"
+}
+
+fn check_calls(entries: [Text], expected: Str) {
+  with_book(() => {
+    write_book(entries)
+    expect run_command("call book.json") == CommandResult { stdout: expected }
+  })
+}
+
+test "what's on its way isn't called for again" with scenarios {
+  check_calls(
+    [
+      with_alder("Elm", "1000000", awaits("600000") + holds_one("cash", "400000")),
+      with_alder("Fir", "1000000", awaits("0") + holds_one("cash", "400000")),
+    ],
+    "elm: no transfer\nfir: Fir delivers GBP 600,000.00 to Alder\n",
+  )
+}
+
+test "the minimum and the rounding apply to what's left after what's awaited" with scenarios {
+  check_calls(
+    [
+      with_alder("Elm", "699999.99", awaits("600000"), steps: usual_steps),
+      with_alder("Fir", "700000", awaits("600000"), steps: usual_steps),
+      with_alder("Hazel", "700000.01", awaits("600000"), steps: usual_steps),
+    ],
+    """
+      elm: no transfer
+      fir: Fir delivers GBP 100,000.00 to Alder
+      hazel: Hazel delivers GBP 110,000.00 to Alder
+
+      """,
+  )
+}
+
+test "party b can await too, and what's awaited takes no discount" with scenarios {
+  fields = awaits("500000.25") + holds_one("gilt", "1000000")
+  steps = `{'step': 'threshold', 'a': {'base': 250000}, 'b': {'base': 0}}, ` + cash_or_gilts
+  check_calls(
+    [with_alder("Elm", "-2000000", "", fields, steps)],
+    "elm: Alder delivers GBP 279,999.75 to Elm\n",
+  )
+}
+
+test "what's awaited can bring on a return, but only of what's held" with scenarios {
+  fields = awaits("200000") + holds_one("cash", "500000")
+  check_calls(
+    [
+      with_alder("Elm", "575000", fields, steps: usual_steps),
+      with_alder("Fir", "0", fields, steps: usual_steps),
+      with_alder("Gum", "0", awaits("200000") + holds_one("gilt", "100"), steps: usual_steps),
+      with_alder("Hazel", "0", awaits("200000"), steps: usual_steps),
+    ],
+    """
+      elm: Alder returns GBP 120,000.00 to Elm
+      fir: Alder returns GBP 500,000.00 to Fir
+      gum: Alder returns GBP 97.00 to Gum
+      hazel: no transfer
+
+      """,
+  )
+}
+
+test "a book is refused if what's awaited is negative" with scenarios {
+  check_refused_whole(
+    with_alder("Elm", "1000000", awaits("-1")),
+    `"[1].a.awaiting": must be 0 to 1000000000000000`,
+  )
+}
+
+test "a book is refused if what's awaited takes the holdings over their limit" with scenarios {
+  check_refused_whole(
+    with_alder("Elm", "1000000", awaits("0.01") + holds_one("cash", "1000000000000000")),
+    `"[1].a": holds and awaiting must add up to at most 1000000000000000.00`,
+  )
+}
