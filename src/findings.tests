@@ -69,7 +69,7 @@ test "a row doesn't blame a known fault for an answer that they don't explain" {
 // program, and all else from the model. The old answers in the report are the real Python's.
 
 // Every boundary of the model's deals is well within this many cents of zero.
-const reach = 200
+const reach = 240
 
 fn read_cents(text: Str) -> Int { text.replace(".", "").to_int() else panic("it's a figure") }
 
@@ -195,5 +195,5 @@ fn check_report(deal: Deal) {
 test "the printed report matches the model" {
   set_time_limit(120s)
   var rng = random.new(3)
-  for _ in 0..300 { check_report(model.random_deal(edit rng)) }
+  for _ in 0..600 { check_report(model.random_deal(edit rng)) }
 }

@@ -711,7 +711,7 @@ fn check_settled(options: Str, expected: Str) {
 
 test "settle matches the model, for a whole book and for one agreement" with scenarios {
   with_book(() => {
-    var rng = random.new(each(0..10))
+    var rng = random.new(each(0..20))
     for _ in 0..50 {
       world = stock_model.random_world(edit rng)
       write_file("book.json", world.book_text())
@@ -832,4 +832,94 @@ test "a book is refused if what's awaited takes the holdings over their limit" w
     with_alder("Elm", "1000000", awaits("0.01") + holds_one("cash", "1000000000000000")),
     `"[1].a": holds and awaiting must add up to at most 1000000000000000.00`,
   )
+}
+
+test "explain shows the value awaited, but only where there is one" with scenarios {
+  with_book(() => {
+    fields = awaits("500000") + holds_one("gilt", "300000")
+    write_book([with_alder("Elm", "1000000", fields, steps: usual_steps)])
+    expect run_command("explain book.json") == CommandResult {
+      stdout: """
+        elm: Elm delivers GBP 210,000.00 to Alder
+
+          Collateral for Alder
+            Holds gilt worth 300,000.00, less 3%           291,000.00
+            Exposure                                     1,000,000.00
+            Less the threshold, stopping at zero                 0.00
+            Collateral required                          1,000,000.00
+            Less the value held                            291,000.00
+            Less the value awaited                         500,000.00
+            Unrounded amount                               209,000.00
+            Minimum, which is met                          100,000.00
+            Rounded up to a multiple of 10,000.00          210,000.00
+            Result                                 deliver 210,000.00
+
+          Collateral for Elm
+            Exposure                              -1,000,000.00
+            Less the threshold, stopping at zero           0.00
+            Collateral required                            0.00
+            Less the value held                            0.00
+            Unrounded amount                               0.00
+            Result                                      nothing
+
+
+        """,
+    }
+  })
+}
+
+test "probe shows that the old function would return what's only awaited" with scenarios {
+  with_book(() => {
+    write_book([with_alder("Elm", "100000", awaits("600000") + holds_one("cash", "400000"))])
+    result = run_command("probe book.json")
+    expect result.exit_code == 1 and result.stderr == ""
+    expect result.stdout.cut('\n').1 == """
+
+        Collateral for Alder, threshold 0.00
+          Exposure          Agreement          Old function                              Why
+          up to 599,999.99  return 400,000.00  return 1,000,000.00 .. return 400,000.01  returned more than is held
+
+        Today's call, disputed by 500,000.00: returned more than is held
+        Collateral for Alder, threshold 0.00
+          The agreement
+            Exposure                                     100,000.00
+            Less the threshold, stopping at zero               0.00
+            Collateral required                          100,000.00
+            Less the value held                          400,000.00
+            Less the value awaited                       600,000.00
+            Unrounded amount                            -900,000.00
+            Minimum, which is met                              0.00
+            Limited to the value held                    400,000.00
+            Result                                return 400,000.00
+          The old function
+            Exposure                                     100,000.00
+            Less the threshold, stopping at zero               0.00
+            Collateral required                          100,000.00
+            Less the value held                          400,000.00
+            Less the value awaited                       600,000.00
+            Unrounded amount                            -900,000.00
+            Minimum, which is met                              0.00
+            Result                                return 900,000.00
+
+
+      """
+  })
+}
+
+test "what's awaited takes nothing from the stock" with scenarios {
+  with_book(() => {
+    write_book([with_alder("Elm", "-1000000", "", awaits("700000")), with_alder("Fir", "-294000")])
+    entries = [free("cash", "GBP", "400000"), free("gilt", "GBP", "200000, 'lot': 10000")]
+    write_stock(entries.map(entry => entry.replace("Alder Bank", "Alder")))
+    expect run_command("settle book.json --stock stock.json") == CommandResult {
+      stdout: """
+        elm: Alder delivers GBP 300,000.00 to Elm
+          cash worth 300,000.00, counting for 300,000.00
+        fir: Alder delivers GBP 294,000.00 to Fir
+          cash worth 100,000.00, counting for 100,000.00
+          gilt worth 200,000.00, counting for 194,000.00
+
+        """,
+    }
+  })
 }

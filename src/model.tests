@@ -14,6 +14,7 @@ pub data Firm {
   cash: Int,
   bonds: Int,
   shares: Int,  // These are never eligible.
+  awaiting: Int,
 }
 
 pub data Rule { direction: Text, multiple: Int }
@@ -43,6 +44,7 @@ fn random_firm(edit rng: random.Rng, name: Str) -> Firm {
     cash: rng.below(20),
     bonds: rng.below(40),
     shares: rng.below(40),
+    awaiting: if rng.below(2) == 0 { 0 } else { rng.below(40) },
   }
 }
 
@@ -71,7 +73,8 @@ fn Firm.party(self) -> Text {
   holds = [("cash", @cash), ("share", @shares), ("bond", @bonds)].map(
     ((asset, cents)) => "<'asset': '{asset}', 'market_value': {dollars(cents)}>"
   )
-  "<'name': '{@name}', 'rating': {rating}, 'holds': [{holds.join(", ")}]>"
+  "<'name': '{@name}', 'rating': {rating}, 'awaiting': {dollars(@awaiting)}, "
+    + "'holds': [{holds.join(", ")}]>"
 }
 
 fn Firm.schedule(self) -> Text {
@@ -136,6 +139,7 @@ fn Leg.threshold(self) -> Int? {
 fn Leg.independent_amount(self) -> Int { @giver.independent_amount - @holder.independent_amount }
 fn Leg.bond_value(self) -> Int { @holder.bonds * (100 - @giver.bond_discount) / 100 }
 fn Leg.held(self) -> Int { @holder.cash + @bond_value() }
+fn Leg.held_and_awaited(self) -> Int { @held() + @holder.awaiting }
 
 fn Leg.owed(self, is_threshold_first: Bool) -> Int {
   threshold = @threshold() else {
@@ -150,12 +154,12 @@ fn Leg.owed(self, is_threshold_first: Bool) -> Int {
 // Returns the delivery that the agreement calls for, which is negative for a return.
 pub fn Leg.agreed(self) -> Int {
   owed = @owed(@deal.is_threshold_first)
-  held = @held()
-  if owed > held {
-    return if owed - held < @giver.minimum { 0 } else { @deal.deliveries.round(owed - held) }
+  both = @held_and_awaited()
+  if owed > both {
+    return if owed - both < @giver.minimum { 0 } else { @deal.deliveries.round(owed - both) }
   }
 
-  if held - owed < @holder.minimum { 0 } else { -min(@deal.returns.round(held - owed), held) }
+  if both - owed < @holder.minimum { 0 } else { -min(@deal.returns.round(both - owed), @held()) }
 }
 
 // Returns the lines of a report, with no indentation and with " | " between a table's cells.
@@ -203,11 +207,12 @@ fn Leg.unrounded_rows(self, is_threshold_first: Bool) -> List<Text> {
   if not is_threshold_first { steps.reverse() }
   owed = @owed(is_threshold_first)
   steps.insert(0, "Exposure | {dollars(@exposure)}")
-  steps + [
-    "Collateral required | {dollars(owed)}",
-    "Less the value held | {dollars(@held())}",
-    "Unrounded amount | {dollars(owed - @held())}",
-  ]
+  steps += ["Collateral required | {dollars(owed)}", "Less the value held | {dollars(@held())}"]
+  if @holder.awaiting != 0 {
+    steps.push("Less the value awaited | {dollars(@holder.awaiting)}")
+  }
+
+  steps + ["Unrounded amount | {dollars(owed - @held_and_awaited())}"]
 }
 
 fn minimum_row(minimum: Int, cents: Int) -> Text {
@@ -222,7 +227,7 @@ fn Rule.rows(self, cents: Int) -> List<Text> {
 
 pub fn Leg.agreed_rows(self) -> List<Text> {
   var lines = @unrounded_rows(@deal.is_threshold_first)
-  short = @owed(@deal.is_threshold_first) - @held()
+  short = @owed(@deal.is_threshold_first) - @held_and_awaited()
   if short > 0 {
     lines.push(minimum_row(@giver.minimum, short))
     if short >= @giver.minimum { lines += @deal.deliveries.rows(short) }
@@ -253,7 +258,7 @@ const fault_titles: List<Text> = [
 fn has_fault(faults: Int, position: Int) -> Bool { ((faults >> position) & 1) == 1 }
 
 fn Leg.answer_with(self, faults: Int) -> Int {
-  short = @owed(@deal.is_threshold_first and not has_fault(faults, 1)) - @held()
+  short = @owed(@deal.is_threshold_first and not has_fault(faults, 1)) - @held_and_awaited()
   minimum = if short > 0 or has_fault(faults, 2) { @giver.minimum } else { @holder.minimum }
   rule = if short > 0 or has_fault(faults, 3) { @deal.deliveries } else { @deal.returns }
   amount = rule.round(short.abs())
@@ -315,7 +320,7 @@ pub fn Leg.bands(self) -> List<Band> {
 // delivery.
 pub fn Leg.old_rows(self) -> List<Text> {
   var lines = @unrounded_rows(false)
-  size = (@owed(false) - @held()).abs()
+  size = (@owed(false) - @held_and_awaited()).abs()
   if size > 0 {
     lines += @deal.deliveries.rows(size)
     lines.push(minimum_row(@giver.minimum, @deal.deliveries.round(size)))

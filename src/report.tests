@@ -19,7 +19,7 @@ fn expected_call(leg: Leg) -> Text? {
 
 test "the printed calls match the model's, whichever party is written first" {
   var rng = random.new(1)
-  for _ in 0..3000 {
+  for _ in 0..6000 {
     deal = model.random_deal(edit rng)
     var expected = deal.legs().filter_map(leg => expected_call(leg))
     if expected.is_empty() { expected.push("x: no transfer") }
@@ -32,7 +32,7 @@ test "the printed calls match the model's, whichever party is written first" {
 
 test "every line of the printed working matches the model's" {
   var rng = random.new(2)
-  for _ in 0..1000 {
+  for _ in 0..2000 {
     deal = model.random_deal(edit rng)
     var expected = List<Text>()
     for leg in deal.legs() {

@@ -11,7 +11,7 @@ const percents: List<Int> = [0, 0, 3, 33, 50, 90, 100]
 
 data Item { asset: Text, cents: Int, lot: Int }
 data Free { party: Text, currency: Text, item: Item }
-data Firm { name: Text, holds: List<Item>, may_give: List<(Text, Int)> }
+data Firm { name: Text, holds: List<Item>, awaiting: Int, may_give: List<(Text, Int)> }
 
 // The minimum and the multiple, to which transfers are rounded up, are the same for both parties.
 pub data Deal { currency: Text, exposure: Int, a: Firm, b: Firm, minimum: Int, multiple: Int }
@@ -35,6 +35,7 @@ fn random_firm(edit rng: random.Rng, name: Str) -> Firm {
   Firm {
     name,
     holds: List.filled_by(rng.below(5), _ => random_item(edit rng)),
+    awaiting: if rng.below(2) == 0 { 0 } else { rng.below(40) },
     may_give: eligible.map(asset => (asset, one_of(edit rng, percents))),
   }
 }
@@ -74,7 +75,8 @@ fn Item.fields(self) -> Text {
 }
 
 fn Firm.party(self) -> Text {
-  "<'name': '{@name}', 'holds': {as_json(@holds.map(item => "<{item.fields()}>"))}>"
+  "<'name': '{@name}', 'awaiting': {dollars(@awaiting)}, "
+    + "'holds': {as_json(@holds.map(item => "<{item.fields()}>"))}>"
 }
 
 fn Firm.discounts(self) -> Text {
@@ -177,14 +179,14 @@ pub fn World.settled(self) -> List<Text> {
       (deal.b, deal.a, -deal.exposure),
     ] {
       held = holder.holds.sum(item => giver.counts(item.asset, item.cents))
-      owed = max(exposure, 0) - held
+      owed = max(exposure, 0) - held - holder.awaiting
       if owed == 0 or owed.abs() < deal.minimum { continue }
 
       rounded = owed.abs().round_up(deal.multiple)
       if owed > 0 {
         out.add("{at}: {giver.name} delivers {deal.currency} {dollars(rounded)} to {holder.name}\n")
         out.add(delivery_lines(edit stock, giver, deal.currency, rounded))
-      } else {
+      } else if held > 0 {
         amount = min(rounded, held)
         out.add("{at}: {holder.name} returns {deal.currency} {dollars(amount)} to {giver.name}\n")
         out.add(return_lines(holder, giver, amount))
