@@ -53,6 +53,13 @@ assert run("call", book, 0).count(": no transfer\n") == AGREEMENTS
 assert run("explain", book, 0).count("Minimum, which isn't met") == AGREEMENTS
 assert run("probe", book, 1).count("Today's call, disputed by 250,000.00") == AGREEMENTS
 
+# With 241,000 on its way, what's left is too small for the old function to call either.
+for entry in book:
+    entry["a"]["awaiting"] = 241_000
+assert run("call", book, 0).count(": no transfer\n") == AGREEMENTS
+assert run("explain", book, 0).count("Less the value awaited") == AGREEMENTS
+assert "Today's call" not in run("probe", book, 1)
+
 # No warning is dropped, however many there are, or cut short, however long it is.
 assets = [f"bond{n}" for n in range(100_000)] + ["x" * 100_000]
 ignored = agreement("ignored", 0, {"base": 0}, [{"asset": asset, "market_value": 1} for asset in assets], 0, 1)
@@ -70,3 +77,12 @@ assert run("call", extremes, 0).splitlines() == [
     "owing: Alder returns USD 999,999,999,999,999.00 to Birch",
 ]
 assert "return 1,999,999,999,999,998.00" in run("probe", extremes, 1)
+
+# The most that can be awaited beside a holding doesn't add to its return.
+awaiting = agreement("awaiting", -LARGEST, {"base": LARGEST}, [cash(1)], 0, LARGEST - 1)
+awaiting["a"]["awaiting"] = LARGEST - 1
+assert run("settle", [awaiting], 0).splitlines() == [
+    "awaiting: Alder returns USD 1.00 to Birch",
+    "  cash worth 1.00, counting for 1.00",
+]
+assert "return 1,999,999,999,999,998.00" in run("probe", [awaiting], 1)
