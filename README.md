@@ -24,13 +24,15 @@ Each command takes `--agreement` to pick one agreement, and then `--exposure` to
 ## The book
 A book is a JSON list of agreements, as in examples/book.json. Each has a `name`, a `currency`, two parties `a` and `b`, the `exposure` that b owes a (negative if a owes b), and its `steps`. A party has a `name`, and may have a `rating` from AAA to D and a list of the assets that it `holds` from the other party. A holding has an `asset` and a `market_value`, and may have a `lot`, which only `settle` uses. A book is refused whole if an agreement's name, its currency or a party's name is blank, or if an agreement's two parties have the same name. One party may be in many agreements.
 
+A party may also have `awaiting`, the amount that it has already called from the other and not yet received, as in `"awaiting": 600000`. It's zero by default, takes no discount, and counts toward the limit on the total of that party's holdings. Every command counts it along with the value held, so it isn't called for again, and a working shows it as `Less the value awaited`. It can bring on a return, but **a return is still cut to the value held,** since what hasn't arrived can't be sent back.
+
 The steps go in this order, except that the first two may be swapped. Only `collateral` is required. All but `rounding` give a term for `a` and one for `b`.
 
 | Step | Its term | What it does |
 |-|-|-|
 | `independent_amount` | `500000` | Adds what the party gives whatever the exposure, less the other party's. |
 | `threshold` | `{"base": 0, "by_rating": {"A-": 5000000}}` | Takes off what the party may owe unsecured, stopping at zero. That's the amount for the best rating that it reaches, or else the base. Either may be `"unlimited"`. |
-| `collateral` | `{"cash": 0, "treasury": 2}` | Takes off the value held. It lists what the party may give, with each discount in percent. Anything else is ineligible. |
+| `collateral` | `{"cash": 0, "treasury": 2}` | Takes off the value held and the value awaited. It lists what the party may give, with each discount in percent. Anything else is ineligible. |
 | `minimum` | `250000` | Drops a delivery or a return by the party if the unrounded amount is smaller. |
 | `rounding` | `{"direction": "up", "multiple": 10000}`, for `deliveries` and for `returns` | Rounds `up`, `down` or to the `nearest` multiple. |
 
@@ -54,7 +56,7 @@ A *piece* of an entry or a holding is a whole number of lots, or all that's left
 - **A giver with no entry at all** gets choices, as does every giver without `--stock`. For each asset on its list, that's the least market value that covers the whole delivery, unless it would be over 1,000,000,000,000,000. With no choice, the delivery is `short by` its whole amount.
 - **A return** draws on the holder's holdings, in the book's order, until nothing is left to return. From each it takes the largest piece that counts for no more than is still to be returned. A piece counts for the fall in its holding's discounted value. What lots leave over is `kept back`.
 
-One stock serves the whole book, in the book's order. What one agreement takes is gone for the next, even if it ends short, and nothing that's delivered or returned joins the stock. **Another order of the agreements or of the stock might avoid a shortfall,** and `settle` doesn't look for one. With `--agreement`, the earlier agreements still draw on the stock first.
+One stock serves the whole book, in the book's order. What one agreement takes is gone for the next, even if it ends short, and nothing that's delivered or returned joins the stock. What's awaited has already been sent, and takes nothing from it. **Another order of the agreements or of the stock might avoid a shortfall,** and `settle` doesn't look for one. With `--agreement`, the earlier agreements still draw on the stock first.
 
 ## Reading a probe
 `probe` takes each party in turn as the holder of collateral, with each threshold that a rating could give the other. It asks both calculations about the cents around the threshold, each minimum, the point of balance, the nearest rounding steps and the point where the old answer passes the agreement's under the threshold. An exposure in its report is what the holder is owed.
@@ -64,15 +66,18 @@ One stock serves the whole book, in the book's order. What one agreement takes i
 
 The two differ at every cent of a range. "Why" gives the causes at the exposures that were probed, so a cent between two probes may have another. Where returns and deliveries are rounded differently, disputes can recur at every multiple, so only those near a boundary are listed, and one may go on past the ends of its row. The report says both. Any dispute that needs another cause is listed. Today's call is then worked both ways if it's disputed, followed by an example of each other fault.
 
+The old function knows nothing of `awaiting`, so it's given the value held and the value awaited added together. Where it would then return some of what's only awaited, the cause is "returned more than is held".
+
 The Python function only gives an amount. Its working and the reasons come from a copy of its known faults in src/faults.stet, and are shown only if that copy gives the same amount. Otherwise the reason is "not a known fault".
 
 ## What's proved
 **The calls.** These start from an agreement's decoded JSON, and stop at the transfer, before it's printed.
 - Taken by itself, an agreement is accepted just if its parties' names aren't printed alike, its steps are in the order above, none is repeated, and one is `collateral`. It keeps its name and its currency, and each declared term goes to its own party.
 - The threshold and the independent amount are applied in the order that the agreement declares.
-- Nobody is asked for a transfer when the unrounded amount is below their own minimum.
+- No delivery is called while the value held and the value awaited together cover the collateral required.
+- Nobody is asked for a transfer when the unrounded amount, which is the collateral required less both of those, is below their own minimum.
 - An amount that reaches the minimum is called for, from the right party. A delivery gets the agreement's rounding for deliveries. A return gets its rounding for returns, and is cut to what's held.
-- A return never exceeds what's held, valued by the giver's discounts, and that value never exceeds the market value.
+- However much is awaited, a return never exceeds what's held, valued by the giver's discounts, and that value never exceeds the market value.
 - An ineligible asset is valued at nothing, and changes no transfer, whichever party holds it.
 - The holdings that are picked for a warning are the ineligible ones with a market value, and they add up to all the market value that's ineligible. Their order and their printing are only tested.
 - Swapping the parties and their terms reverses each transfer without changing its amount.
@@ -95,10 +100,11 @@ The Python function only gives an amount. Its working and the reasons come from 
 
 ## What's only tested
 The models in src/model.tests and src/stock_model.tests work in whole cents, and share no code with the program.
-- Decoding the JSON, refusing a blank name or two agreements with one name, and that a step which isn't declared has no effect.
-- All that's printed, and the exit codes. The model checks the calls for 3,000 agreements, each written both ways round, and each line of `explain` for 1,000. For 300, it checks the probe's verdict, each cell of its tables and each line of its worked examples.
-- Reading or refusing a stock, who gets choices, and all that `settle` prints. Its output and exit code are compared with a model that tries every piece, for 500 books, whole and with `--agreement` and `--exposure`.
+- Decoding the JSON, refusing a blank name, a figure or a total that's over the limit, or two agreements with one name, and that a step which isn't declared has no effect.
+- All that's printed, and the exit codes. The model checks the calls for 6,000 agreements, each written both ways round, and each line of `explain` for 2,000. For 600, it checks the probe's verdict, each cell of its tables and each line of its worked examples.
+- Reading or refusing a stock, who gets choices, and all that `settle` prints. Its output and exit code are compared with a model that tries every piece, for 1,000 books, whole and with `--agreement` and `--exposure`.
 - That `call` and `settle` warn of just the right holdings, in order, on drawn books, and that a printed call has its agreement, its currency and two different names.
+- That a book in which nothing is awaited gets the same output as before there was `awaiting`. The tests from then still expect the same text.
 - That the working leads to its result. A test does what each line says, knowing nothing of the terms, for the agreement and for the old function.
 - That each boundary is probed, that no dispute is missed unless it's down to the rounding of returns alone and the report says that those recur and can go on past a row, and so that an agreement is never wrongly called clean. On agreements of a few cents, the probes and ranges are compared with the real Python function at every exposure.
 - That a probe's causes are the fewest faults that give the old answer, and that today's call is probed at today's exposure and rating.
