@@ -71,32 +71,36 @@ The old function knows nothing of `awaiting`, so it's given the value held and t
 The Python function only gives an amount. Its working and the reasons come from a copy of its known faults in src/faults.stet, and are shown only if that copy gives the same amount. Otherwise the reason is "not a known fault".
 
 ## What's proved
-**The calls.** These start from an agreement's decoded JSON, and stop at the transfer, before it's printed.
-- Taken by itself, an agreement is accepted just if its parties' names aren't printed alike, its steps are in the order above, none is repeated, and one is `collateral`. It keeps its name and its currency, and each declared term goes to its own party.
+**The calls.** These start from an agreement's decoded JSON, and stop at the transfer, before it's printed. The rules on amounts take each party's collateral by itself, and say nothing of what the two come to together.
+- An agreement is refused if its parties' names are printed alike, if a step is repeated or out of order, or if it has no `collateral` step. Once it's decoded, nothing else in the agreement itself gets it refused.
+- An agreement keeps its name and its currency, and each declared term goes to its own party.
 - The threshold and the independent amount are applied in the order that the agreement declares.
 - No delivery is called while the value held and the value awaited together cover the collateral required.
 - Nobody is asked for a transfer when the unrounded amount, which is the collateral required less both of those, is below their own minimum.
-- An amount that reaches the minimum is called for, from the right party. A delivery gets the agreement's rounding for deliveries. A return gets its rounding for returns, and is cut to what's held.
-- However much is awaited, a return never exceeds what's held, valued by the giver's discounts, and that value never exceeds the market value.
+- An amount that reaches the minimum is rounded as the agreement declares for a delivery or for a return, and a return is then cut to what's held. The result is asked of the right party, unless it's zero. It may be below the minimum.
+- However much is awaited, a return never exceeds the value held. That's the holdings' value after the giver's discounts, and is never more than their market value.
 - An ineligible asset is valued at nothing, and changes no transfer, whichever party holds it.
-- The holdings that are picked for a warning are the ineligible ones with a market value, and they add up to all the market value that's ineligible. Their order and their printing are only tested.
+- Only ineligible holdings with a market value are picked for a warning, and they add up to all the market value that's ineligible. That each comes once, in order, is only tested.
 - Swapping the parties and their terms reverses each transfer without changing its amount.
 - A rating gets the threshold of the best band that it reaches, and any other party gets the base. The order of the ratings is only tested.
 - A larger exposure never leaves the holder with less, and working out a transfer never overflows or crashes.
 
-**Settling.** These start from the agreements and the stock's entries as they've been read, and stop at the pieces and choices, before they're printed.
-- An agreement's settlements are for just the transfers that are due.
-- Across the whole book, no more of a stock entry is promised than there is. A delivery takes from the stock just what it promises, and nothing joins the stock.
+**Settling.** These start from the agreements and the stock's entries as they've been read, and stop at the pieces and choices, before they're printed. The first two are proved for the whole book. The rest are proved for one transfer at a time, and gathering those results is only tested.
+- Each transfer that's due is settled once, and no other is.
+- No more of a stock entry is promised than there is.
+- A delivery takes from the stock just what it promises, and nothing joins the stock.
 - A delivery's pieces are the giver's own, eligible and in the agreement's currency. They count for at least the call, unless it's marked short, and then the giver has nothing usable left.
-- Each choice is the least of an eligible asset that covers the delivery, and no asset that could cover it within the limit is left out of a list of choices.
+- Each choice is the least of an eligible asset that covers the delivery. No asset that could cover it within the limit is left out of a list of choices.
 - A return takes whole lots or all of a holding, and never more than there is. It never lowers the value held by more than the call.
-- The cut of one entry is its smallest piece that covers what's owed, or else all of it. The cut of one holding is its largest piece that counts for no more than is owed. Which entries and holdings are cut, in what order, and when that stops are only tested.
 
-**The probe.** These stop at the list of disputed ranges, before it's printed.
-- No rating of either party is left out, and each is taken with the threshold that it brings. Where its probes fall is only tested.
+**It's only tested that a delivery takes whole lots and no more than it needs, and that a return hands back all that it can.** Finding the right piece of one entry or holding for a given amount is proved. But which ones are drawn on, in what order and for what amounts is not.
+
+**The probe.** These stop at the list of disputed ranges, before it's printed. **Where the probes fall is only tested, so a verdict of "no dispute" isn't proved.**
+- No rating of either party is left out, and each is taken with the threshold that it brings.
+- Every probe around a boundary is in a range if it's disputed, and in none if it isn't.
+- A range has the causes of all its probes, and no others.
 - At every cent of a range that has causes, the agreement differs from the copy of the old function in src/faults.stet. That the Python function matches this copy between two probes is only tested.
-- A range that's "not a known fault" has only exposures that were probed and found to differ.
-- Every disputed probe around a boundary is in a range, and no other is. A range has the causes of all its probes, and no others.
+- In a range that's "not a known fault", every cent was probed and found to differ.
 
 ## What's only tested
 The models in src/model.tests and src/stock_model.tests work in whole cents, and share no code with the program.
@@ -107,7 +111,7 @@ The models in src/model.tests and src/stock_model.tests work in whole cents, and
 - That a book in which nothing is awaited gets the same output as before there was `awaiting`. The tests from then still expect the same text.
 - That the working leads to its result. A test does what each line says, knowing nothing of the terms, for the agreement and for the old function.
 - That each boundary is probed, that no dispute is missed unless it's down to the rounding of returns alone and the report says that those recur and can go on past a row, and so that an agreement is never wrongly called clean. On agreements of a few cents, the probes and ranges are compared with the real Python function at every exposure.
-- That a probe's causes are the fewest faults that give the old answer, and that today's call is probed at today's exposure and rating.
+- That the old function is given the right figures, that a probe's causes are the fewest faults that give its answer, and that today's call is probed at today's exposure and rating.
 - That the known faults account for all that the Python function does. The probes are placed for those faults, so a new fault elsewhere could be missed, and the agreement called clean.
 
 ## What's checked as it runs
