@@ -923,3 +923,93 @@ test "what's awaited takes nothing from the stock" with scenarios {
     }
   })
 }
+
+// Returns a step with a term for each party.
+fn step(name: Str, a: Str, b: Str) -> Text { "\{'step': '{name}', 'a': {a}, 'b': {b}}" }
+
+fn fixed_thresholds(a: Str, b: Str) -> Text {
+  step("threshold", "\{'base': {a}}", "\{'base': {b}}")
+}
+
+// Returns these steps, and then a collateral step.
+fn before_collateral(steps: [Text]) -> Text { "{steps.join(", ")}, {cash_or_gilts}" }
+
+// Alder owes 1,000,000, and only Elm has an independent amount.
+fn elm_with_threshold_first() -> Text {
+  steps = before_collateral([fixed_thresholds("0", "0"), step("independent_amount", "0", "500000")])
+  with_alder("Elm", "-1000000", steps: steps)
+}
+
+test "an independent amount counts once, in either order" with scenarios {
+  check_calls(
+    [
+      elm_with_threshold_first(),
+      with_alder("Fir", "-1000000", steps: before_collateral([
+        step("independent_amount", "0", "500000"),
+        fixed_thresholds("0", "0"),
+      ])),
+      with_alder(
+        "Gum",
+        "1000000",
+        holds_one("cash", "600000"),
+        holds_one("cash", "100000"),
+        before_collateral([
+          fixed_thresholds("50000", "250000"),
+          step("independent_amount", "500000", "200000"),
+        ]),
+      ),
+      with_alder("Hazel", "100000", steps: before_collateral([
+        fixed_thresholds("0", "250000"),
+        step("independent_amount", "200000", "500000"),
+      ])),
+    ],
+    """
+      elm: Elm delivers GBP 500,000.00 to Alder
+      elm: Alder delivers GBP 1,000,000.00 to Elm
+      fir: Alder delivers GBP 500,000.00 to Fir
+      gum: Gum delivers GBP 150,000.00 to Alder
+      gum: Alder delivers GBP 200,000.00 to Gum
+      hazel: Hazel delivers GBP 300,000.00 to Alder
+
+      """,
+  )
+}
+
+test "after a threshold, only one working has a line for the independent amount" with scenarios {
+  with_book(() => {
+    write_book([elm_with_threshold_first()])
+    expect run_command("explain book.json") == CommandResult {
+      stdout: """
+        elm: Elm delivers GBP 500,000.00 to Alder
+        elm: Alder delivers GBP 1,000,000.00 to Elm
+
+          Collateral for Alder
+            Exposure                                   -1,000,000.00
+            Less the threshold, stopping at zero                0.00
+            Plus the net independent amount               500,000.00
+            Collateral required                           500,000.00
+            Less the value held                                 0.00
+            Unrounded amount                              500,000.00
+            Minimum, which is met                               0.00
+            Result                                deliver 500,000.00
+
+          Collateral for Elm
+            Exposure                                      1,000,000.00
+            Less the threshold, stopping at zero                  0.00
+            Collateral required                           1,000,000.00
+            Less the value held                                   0.00
+            Unrounded amount                              1,000,000.00
+            Minimum, which is met                                 0.00
+            Result                                deliver 1,000,000.00
+
+
+        """,
+    }
+  })
+}
+
+test "the old function is given the same net independent amount" {
+  cases = audit.cases(book.parse("[{elm_with_threshold_first()}]")[0])
+  expect cases.map(case => case.today?.old_answer) == [0, 1_000_000]
+  expect cases.map(case => case.is_disputed()) == [true, false]
+}
