@@ -202,6 +202,29 @@ pub proof fn swapping_reverses_direction(original: Agreement, swapped: Agreement
   }
 }
 
+// An independent amount counts once, when both parties' collateral is taken together.
+pub proof fn independent_amounts_count_once(agreement: Agreement) {
+  spec a = agreement.a
+  spec b = agreement.b
+  spec for_a = agreement.terms(:a).required(agreement.exposure_of(:a))
+  spec for_b = agreement.terms(:b).required(agreement.exposure_of(:b))
+  spec net = b.independent_amount - a.independent_amount
+
+  // With thresholds of zero, that's so in either order.
+  claim if a.threshold.threshold_for(a.rating) == :limited(0)
+      and b.threshold.threshold_for(b.rating) == :limited(0) {
+    for_a - for_b == agreement.exposure + net
+  }
+
+  // Thresholds that come first, whatever they are, only change how much of the exposure counts.
+  claim if agreement.order is :threshold_first {
+    for_a - for_b
+      == agreement.declared(:a).after_threshold(agreement.exposure)
+        - agreement.declared(:b).after_threshold(-agreement.exposure)
+        + net
+  }
+}
+
 // Ineligible assets change no transfer, whichever party holds them and wherever they're listed.
 pub proof fn ineligible_assets_count_for_nothing(
   before: Agreement,
