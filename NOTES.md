@@ -1,7 +1,7 @@
 # Notes
 
 ## Open questions
-- What should happen when the excess is more than the value held, because some of it is still awaited? Counting the two together would return collateral that hasn't arrived, against rule 2. So the return is cut to the value held, and there's none if nothing is held. The rest is called back once it's in `holds`. The old function has no such limit, so `probe` reports those returns as "returned more than is held".
+None.
 
 ## Rules that must always hold
 1. Nobody is asked for a transfer when the unrounded amount is below their minimum, even for a last balance.
@@ -18,14 +18,15 @@
 12. A delivery's pieces count for at least the call, unless it's reported short with nothing usable left.
 13. A return never lowers the value held by more than the call.
 14. No delivery is called while the value held and the value awaited together cover the collateral required.
-15. A book in which nothing is awaited gets the same output as it did before a party could have `awaiting`.
+15. A book in which nothing is awaited gets the same output as it did before a party could have `awaiting`, except where a later rule changes it.
+16. An independent amount counts once. With thresholds of zero, in either order, the collateral required for a less that for b is the exposure, plus b's independent amount, less a's.
 
 ## Other rules
 - The old function is given the threshold in force and, as the value held, the discounted value held plus the value awaited. So a dispute is never about how those figures were worked out.
 - Each party's collateral is worked out separately, with its own test of the minimum. So when the exposure changes sides, one party may both return and deliver.
 - An amount exactly at the minimum is transferred, even if rounding then takes it below the minimum. An amount that rounds to zero isn't.
 - To the nearest multiple, a half rounds up.
-- "What is held" is the discounted value of the eligible assets. A return that would come to more is cut to that value, even if it isn't a multiple or is below the minimum.
+- "What is held" is the discounted value of the eligible assets. A return that would come to more is cut to that value, even if it isn't a multiple or is below the minimum, and there's none if nothing is held. What's awaited is called back once it's in `holds`.
 - The unrounded amount is the collateral required, less the value held and the value awaited. What's awaited takes no discount, and nothing from the stock.
 - Each holding's discounted value is rounded down to a cent, before anything is added up or compared with a minimum.
 - An asset is eligible only if the giver's list has exactly its name.

@@ -30,11 +30,13 @@ The steps go in this order, except that the first two may be swapped. Only `coll
 
 | Step | Its term | What it does |
 |-|-|-|
-| `independent_amount` | `500000` | Adds what the party gives whatever the exposure, less the other party's. |
+| `independent_amount` | `500000` | Adds what the party gives whatever the exposure, less the other party's. If the threshold is declared first, this net amount stops at zero. |
 | `threshold` | `{"base": 0, "by_rating": {"A-": 5000000}}` | Takes off what the party may owe unsecured, stopping at zero. That's the amount for the best rating that it reaches, or else the base. Either may be `"unlimited"`. |
 | `collateral` | `{"cash": 0, "treasury": 2}` | Takes off the value held and the value awaited. It lists what the party may give, with each discount in percent. Anything else is ineligible. |
 | `minimum` | `250000` | Drops a delivery or a return by the party if the unrounded amount is smaller. |
 | `rounding` | `{"direction": "up", "multiple": 10000}`, for `deliveries` and for `returns` | Rounds `up`, `down` or to the `nearest` multiple. |
+
+So with the threshold first, the party with the larger independent amount gives the difference whatever the exposure, and nothing comes off the collateral that it's owed. That collateral's working has no line for it.
 
 ## Settling in assets
 `settle` prints what `call` does, with each transfer's assets beneath it. For the example book and stock, that's:
@@ -66,15 +68,16 @@ One stock serves the whole book, in the book's order. What one agreement takes i
 
 The two differ at every cent of a range. "Why" gives the causes at the exposures that were probed, so a cent between two probes may have another. Where returns and deliveries are rounded differently, disputes can recur at every multiple, so only those near a boundary are listed, and one may go on past the ends of its row. The report says both. Any dispute that needs another cause is listed. Today's call is then worked both ways if it's disputed, followed by an example of each other fault.
 
-The old function knows nothing of `awaiting`, so it's given the value held and the value awaited added together. Where it would then return some of what's only awaited, the cause is "returned more than is held".
+The old function is given the same net independent amount as the agreement uses, which stops at zero if the threshold is declared first. It knows nothing of `awaiting`, so it's given the value held and the value awaited added together. Where it would then return some of what's only awaited, the cause is "returned more than is held".
 
 The Python function only gives an amount. Its working and the reasons come from a copy of its known faults in src/faults.stet, and are shown only if that copy gives the same amount. Otherwise the reason is "not a known fault".
 
 ## What's proved
-**The calls.** These start from an agreement's decoded JSON, and stop at the transfer, before it's printed. The rules on amounts take each party's collateral by itself, and say nothing of what the two come to together.
+**The calls.** These start from an agreement's decoded JSON, and stop at the transfer, before it's printed. But for the one on counting once, the rules on amounts take each party's collateral by itself.
 - An agreement is refused if its parties' names are printed alike, if a step is repeated or out of order, or if it has no `collateral` step. Once it's decoded, nothing else in the agreement itself gets it refused.
 - An agreement keeps its name and its currency, and each declared term goes to its own party.
 - The threshold and the independent amount are applied in the order that the agreement declares.
+- An independent amount counts once. With thresholds of zero, in either order, the collateral required for a less that for b is the exposure, plus b's independent amount, less a's. With any thresholds that are declared first, the same goes for the part of the exposure that's over its threshold.
 - No delivery is called while the value held and the value awaited together cover the collateral required.
 - Nobody is asked for a transfer when the unrounded amount, which is the collateral required less both of those, is below their own minimum.
 - An amount that reaches the minimum is rounded as the agreement declares for a delivery or for a return, and a return is then cut to what's held. The result is asked of the right party, unless it's zero. It may be below the minimum.

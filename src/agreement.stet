@@ -67,10 +67,11 @@ pub fn Agreement.exposure_of(self, side: Side) -> Exposure {
 pub fn Agreement.terms(self, holder_side: Side) -> Terms {
   holder = @party(holder_side)
   giver = @party(holder_side.other())
+  net = giver.independent_amount - holder.independent_amount
   Terms {
     order: @order,
     threshold: giver.threshold.threshold_for(giver.rating),
-    independent_amount: giver.independent_amount - holder.independent_amount,
+    independent_amount: if @order is :threshold_first { max(net, 0) } else { net },
     held: collateral.total_value(holder.holds, giver.may_give),
     awaited: holder.awaiting,
     deliveries: TransferTerms { minimum: giver.minimum, rounding: @delivery_rounding },
@@ -99,12 +100,10 @@ spec fn Declared.after_threshold(self, amount: Money) -> Money {
 
 spec fn Declared.required(self, order: Order) -> Money {
   independent = @giver.independent_amount - @holder.independent_amount
-  owed = match order {
+  match order {
     :independent_amount_first => @after_threshold(@exposure + independent)
-    :threshold_first => @after_threshold(@exposure) + independent
+    :threshold_first => @after_threshold(@exposure) + max(independent, 0)
   }
-
-  max(owed, 0)
 }
 
 spec fn Declared.unrounded(self, order: Order) -> Money {

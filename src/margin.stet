@@ -23,7 +23,8 @@ pub Threshold is FromText {
   }
 }
 
-// With the threshold first, an independent amount is owed even while the exposure is under it.
+// With the threshold first, the net independent amount is owed whatever the exposure. It's then
+// never negative, or what's given on one leg would come off the other as well.
 pub type Order = independent_amount_first | threshold_first
 
 // The minimum is that of the party who would make the transfer.
@@ -37,7 +38,7 @@ pub data Terms {
   awaited: Amount = 0,           // The holder has called for this, and not yet received it.
   deliveries: TransferTerms,
   returns: TransferTerms,
-} where held + awaited <= max_amount
+} where held + awaited <= max_amount, order is :independent_amount_first or independent_amount >= 0
 
 // Returns what counts toward the collateral required. Only the part that's held can be returned.
 pub fn Terms.cover(self) -> Amount { @held + @awaited }
@@ -58,8 +59,8 @@ pub fn Terms.required(self, exposure: Exposure) -> Money {
   claim result == match (@order, @threshold) {
     (:independent_amount_first, :limited(limit)) => max(exposure + @independent_amount - limit, 0)
     (:independent_amount_first, :unlimited) => 0
-    (:threshold_first, :limited(limit)) => max(max(exposure - limit, 0) + @independent_amount, 0)
-    (:threshold_first, :unlimited) => max(@independent_amount, 0)
+    (:threshold_first, :limited(limit)) => max(exposure - limit, 0) + @independent_amount
+    (:threshold_first, :unlimited) => @independent_amount
   }
 
   // A giver within its threshold owes no more than its independent amount, and a giver over it
@@ -72,7 +73,7 @@ pub fn Terms.required(self, exposure: Exposure) -> Money {
 
   match @order {
     :independent_amount_first => @threshold.excess(exposure + @independent_amount)
-    :threshold_first => max(@threshold.excess(exposure) + @independent_amount, 0)
+    :threshold_first => @threshold.excess(exposure) + @independent_amount
   }
 }
 

@@ -49,7 +49,7 @@ test "the declared order decides whether the threshold absorbs an independent am
 }
 
 test "the holder's own independent amount can't make the requirement negative" {
-  terms = Terms { ..sample, independent_amount: -300, order: each(Order.all) }
+  terms = Terms { ..sample, independent_amount: -300 }
   expect terms.required(1200) == 0
   expect terms.required(1400) == 100
 }

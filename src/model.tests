@@ -136,14 +136,23 @@ fn Leg.threshold(self) -> Int? {
   }
 }
 
-fn Leg.independent_amount(self) -> Int { @giver.independent_amount - @holder.independent_amount }
+// This goes by the order that's declared, even for the old function, which is given the same
+// figure.
+fn Leg.independent_amount(self) -> Int {
+  if @deal.is_threshold_first and @holder.independent_amount > @giver.independent_amount {
+    return 0
+  }
+
+  @giver.independent_amount - @holder.independent_amount
+}
+
 fn Leg.bond_value(self) -> Int { @holder.bonds * (100 - @giver.bond_discount) / 100 }
 fn Leg.held(self) -> Int { @holder.cash + @bond_value() }
 fn Leg.held_and_awaited(self) -> Int { @held() + @holder.awaiting }
 
 fn Leg.owed(self, is_threshold_first: Bool) -> Int {
   threshold = @threshold() else {
-    return if is_threshold_first { max(@independent_amount(), 0) } else { 0 }
+    return if is_threshold_first { @independent_amount() } else { 0 }
   }
 
   var owed = @exposure - threshold
@@ -192,16 +201,9 @@ pub fn Leg.valuation_rows(self) -> List<Text> {
 }
 
 fn Leg.unrounded_rows(self, is_threshold_first: Bool) -> List<Text> {
-  over = if @threshold() is some(limit) { max(@exposure - limit, 0) } else { 0 }
-  floor = if is_threshold_first and over + @independent_amount() < 0 {
-    ", stopping at zero"
-  } else {
-    ""
-  }
-
   var steps: List<Text> = ["Less the threshold, stopping at zero | {@threshold_words()}"]
   if @independent_amount() != 0 {
-    steps.push("Plus the net independent amount{floor} | {dollars(@independent_amount())}")
+    steps.push("Plus the net independent amount | {dollars(@independent_amount())}")
   }
 
   if not is_threshold_first { steps.reverse() }

@@ -27,10 +27,11 @@ fn SmallTransfer.terms(self) -> TransferTerms {
 }
 
 pub fn SmallTerms.terms(self) -> Terms {
+  net = @giver_amount - @holder_amount
   Terms {
     order: @order,
     threshold: if @threshold is some(limit) { :limited(Money.units(limit)) } else { :unlimited },
-    independent_amount: Money.units(@giver_amount - @holder_amount),
+    independent_amount: Money.units(if @order is :threshold_first { max(net, 0) } else { net }),
     held: Money.units(@held),
     awaited: Money.units(@awaited),
     deliveries: @deliveries.terms(),

@@ -51,15 +51,8 @@ fn unrounded(terms: Terms, exposure: Exposure) -> List<Line> {
   ]
 
   if terms.independent_amount != 0 {
-    is_last = terms.order is :threshold_first
-    var label = "Plus the net independent amount"
-
-    // If it comes first, the threshold's line says that the sum stops at zero.
-    if is_last and terms.threshold.excess(exposure) + terms.independent_amount < 0 {
-      label.add(", stopping at zero")
-    }
-
-    lines.insert(if is_last { 2 } else { 1 }, line(label, terms.independent_amount))
+    at = if terms.order is :threshold_first { 2 } else { 1 }
+    lines.insert(at, line("Plus the net independent amount", terms.independent_amount))
   }
 
   lines.push(line("Collateral required", terms.required(exposure)))

@@ -23,14 +23,6 @@ test "the independent amount is shown where it's declared" {
   expect agreed(Terms { ..sample, order: :threshold_first }, 0)[2].value == "20.00"
 }
 
-test "a line says so when the holder's own independent amount would take the sum below zero" {
-  terms = Terms { ..sample, order: :threshold_first, independent_amount: -300 }
-  expect joined(agreed(terms, 1299.99)[2..4])
-    == "Plus the net independent amount, stopping at zero: -300.00; Collateral required: 0.00"
-  expect joined(agreed(terms, 1300)[2..4])
-    == "Plus the net independent amount: -300.00; Collateral required: 0.00"
-}
-
 test "an amount below the minimum isn't rounded" {
   expect joined(agreed(sample, 1679.99)[5..])
     == "Unrounded amount: 249.99; Minimum, which isn't met: 250.00; Result: nothing"
@@ -83,7 +75,6 @@ fn follow(lines: [Line]) -> Money {
     match line.label {
       "Less the threshold, stopping at zero" => total = max(total - amount, 0)
       "Plus the net independent amount" => total += amount
-      "Plus the net independent amount, stopping at zero" => total = max(total + amount, 0)
       "Collateral required" => expect amount == total
       "Less the value held" => {
         held = amount
