@@ -1013,3 +1013,37 @@ test "the old function is given the same net independent amount" {
   expect cases.map(case => case.today?.old_answer) == [0, 1_000_000]
   expect cases.map(case => case.is_disputed()) == [true, false]
 }
+
+// Returns an agreement under which the other party owes 1,000,000, and has this threshold.
+fn with_schedule(other: Str, rating: Str, schedule: Str) -> Text {
+  steps = before_collateral([step("threshold", `{'base': 0}`, schedule)])
+  with_alder(other, "1000000", "", ", 'rating': {rating}", steps)
+}
+
+test "a book is refused if a schedule is written backward, whatever today's rating" with scenarios {
+  backward = `{'base': 5000000, 'by_rating': {'BB+': 0}}`
+  check_refused_whole(
+    with_schedule("Gum", each("'D'", "'AAA'", "null"), backward),
+    "gum: a threshold can't rise as the rating falls",
+  )
+}
+
+test "thresholds may be equal, and with a band for D the base may be anything" with scenarios {
+  schedule =
+    `{'base': 300000, 'by_rating': {'D': 0, 'AA': 'unlimited', 'BBB': 200000, 'A': 200000}}`
+  check_calls(
+    [
+      with_schedule("Elm", "'AA'", schedule),
+      with_schedule("Fir", "'BBB'", schedule),
+      with_schedule("Gum", "'BBB-'", schedule),
+      with_schedule("Hazel", "null", schedule),
+    ],
+    """
+      elm: no transfer
+      fir: Fir delivers GBP 800,000.00 to Alder
+      gum: Gum delivers GBP 1,000,000.00 to Alder
+      hazel: Hazel delivers GBP 700,000.00 to Alder
+
+      """,
+  )
+}
