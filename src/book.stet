@@ -55,6 +55,13 @@ table Step.kind(self) -> StepKind {
 pub data Invalid { place: Text, reason: LogLine }
 
 pub fn parse(source: [u8]) -> List<Agreement> {
+  // In an accepted book, a downgrade never raises a threshold.
+  claim if succeeds {
+    every accepted in result {
+      accepted.a.threshold.never_rises() and accepted.b.threshold.never_rises()
+    }
+  }
+
   entries = json.decode_strict<List<Entry>>(source) catch e {
     if e.path.cut('.').1 == "exposure" and "{e.reason}" == "is out of range" {
       fail Invalid { place: e.path, reason: money.exposure_misfit }

@@ -70,3 +70,14 @@ pub fn Schedule.threshold_for(self, rating: Rating?) -> Threshold {
   reached = @bands.filter(band => band.admits(rating))
   reached.min_by(band => Int(band.floor))?.threshold else @base
 }
+
+// Returns true if no rating gets a larger threshold than a better one does.
+pub spec fn Schedule.never_rises(self) -> Bool {
+  every better: Rating {
+    every worse: Rating {
+      if Int(better) < Int(worse) and @threshold_for(better) is :limited(before) {
+        @threshold_for(worse) is :limited(after) and after <= before
+      }
+    }
+  }
+}
