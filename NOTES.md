@@ -1,7 +1,7 @@
 # Notes
 
 ## Open questions
-None.
+- Should a party that loses its rating be able to gain a threshold? With a band for D, the base may be anything, as the owner asked. So with `{"base": 5000000, "by_rating": {"D": 0}}`, a defaulter whose rating is withdrawn, or left out of the book, gets 5,000,000. That isn't taken to be a downgrade.
 
 ## Rules that must always hold
 1. Nobody is asked for a transfer when the unrounded amount is below their minimum, even for a last balance.
@@ -20,6 +20,7 @@ None.
 14. No delivery is called while the value held and the value awaited together cover the collateral required.
 15. A book in which nothing is awaited gets the same output as it did before a party could have `awaiting`, except where a later rule changes it.
 16. An independent amount counts once. With thresholds of zero, in either order, the collateral required for a less that for b is the exposure, plus b's independent amount, less a's.
+17. In an accepted book, a downgrade never raises a threshold.
 
 ## Other rules
 - The old function is given the threshold in force and, as the value held, the discounted value held plus the value awaited. So a dispute is never about how those figures were worked out.

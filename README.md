@@ -36,7 +36,9 @@ The steps go in this order, except that the first two may be swapped. Only `coll
 | `minimum` | `250000` | Drops a delivery or a return by the party if the unrounded amount is smaller. |
 | `rounding` | `{"direction": "up", "multiple": 10000}`, for `deliveries` and for `returns` | Rounds `up`, `down` or to the `nearest` multiple. |
 
-So with the threshold first, the party with the larger independent amount gives the difference whatever the exposure, and nothing comes off the collateral that it's owed. That collateral's working has no line for it.
+With the threshold first, the party with the larger independent amount gives the difference whatever the exposure, and nothing comes off the collateral that it's owed. That collateral's working has no line for it.
+
+**A threshold can't rise as the rating falls.** A book is refused whole if any rating from AAA to D would get a larger threshold than a better one, whatever today's rating is. Equal thresholds are fine, and `"unlimited"` is larger than any amount. The base counts for the ratings below every band. If there's a band for D, the base is only for an unrated party, and may be anything. So "5,000,000, falling to zero at BB+" is `{"base": 0, "by_rating": {"BBB-": 5000000}}`. Ratings aren't compared between agreements, which may use different agencies.
 
 ## Settling in assets
 `settle` prints what `call` does, with each transfer's assets beneath it. For the example book and stock, that's:
@@ -74,7 +76,7 @@ The Python function only gives an amount. Its working and the reasons come from 
 
 ## What's proved
 **The calls.** These start from an agreement's decoded JSON, and stop at the transfer, before it's printed. But for the one on counting once, the rules on amounts take each party's collateral by itself.
-- An agreement is refused if its parties' names are printed alike, if a step is repeated or out of order, or if it has no `collateral` step. Once it's decoded, nothing else in the agreement itself gets it refused.
+- An agreement is refused if its parties' names are printed alike, if a step is repeated or out of order, if it has no `collateral` step, or if a threshold rises as the rating falls. Once it's decoded, nothing else in the agreement itself gets it refused.
 - An agreement keeps its name and its currency, and each declared term goes to its own party.
 - The threshold and the independent amount are applied in the order that the agreement declares.
 - An independent amount counts once. With thresholds of zero, in either order, the collateral required for a less that for b is the exposure, plus b's independent amount, less a's. With any thresholds that are declared first, the same goes for the part of the exposure that's over its threshold.
@@ -86,6 +88,7 @@ The Python function only gives an amount. Its working and the reasons come from 
 - Only ineligible holdings with a market value are picked for a warning, and they add up to all the market value that's ineligible. That each comes once, in order, is only tested.
 - Swapping the parties and their terms reverses each transfer without changing its amount.
 - A rating gets the threshold of the best band that it reaches, and any other party gets the base. The order of the ratings is only tested.
+- In an accepted book, a downgrade never raises a threshold.
 - A larger exposure never leaves the holder with less, and working out a transfer never overflows or crashes.
 
 **Settling.** These start from the agreements and the stock's entries as they've been read, and stop at the pieces and choices, before they're printed. The first two are proved for the whole book. The rest are proved for one transfer at a time, and gathering those results is only tested.

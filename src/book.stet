@@ -143,7 +143,16 @@ fn Entry.agreement(self) -> Agreement {
   claim succeeds
     == (are_in_order(@steps)
       and @steps.any(step => step is :collateral(_))
-      and not print_alike(@a.name, @b.name))
+      and not print_alike(@a.name, @b.name)
+      and every step in @steps {
+        if step is :threshold(thresholds) {
+          thresholds.a.schedule().never_rises() and thresholds.b.schedule().never_rises()
+        }
+      })
+
+  claim if succeeds {
+    result.a.threshold.never_rises() and result.b.threshold.never_rises()
+  }
 
   // A call can always say what it's for, in which currency, and who pays whom.
   claim if succeeds {
@@ -189,6 +198,9 @@ fn Entry.agreement(self) -> Agreement {
       :threshold(thresholds) => {
         agreement.a.threshold = thresholds.a.schedule()
         agreement.b.threshold = thresholds.b.schedule()
+        if agreement.a.threshold.rises() or agreement.b.threshold.rises() {
+          fail @invalid("a threshold can't rise as the rating falls")
+        }
       }
       :collateral(eligibility) => {
         agreement.a.may_give = eligibility.a

@@ -130,6 +130,33 @@ test "steps that are out of order, repeated or missing are refused" {
   expect refusal(book_with([])) == "x: it needs a collateral step"
 }
 
+// These are the floors of the bands that are tried, best first, and the thresholds, smallest first.
+const floors: List<Text> = ["AAA", "BB+", "C", "D"]
+const levels: List<Text> = ["0", "0.01", "1000000000000000", `"unlimited"`]
+
+test "a schedule is refused just if a rating would get more than a better one" {
+  var bands = List<Text>(), by_rating = List<Int>()
+  for floor in floors {
+    if each(false, true) { continue }
+    level = each(0..levels.size)
+    bands.insert(bands.size / 2, "\"{floor}\": {levels[level]}")
+    by_rating.push(level)
+  }
+
+  base = each(0..levels.size)
+  if not bands.any(band => band.starts_with(`"D"`)) { by_rating.push(base) }
+
+  schedule = "\{\"base\": {levels[base]}, \"by_rating\": \{{bands.join(", ")}}}"
+  (a, b) = each<(Text, Text)>((schedule, `{"base": 0}`), (`{"base": 0}`, schedule))
+  step = "\{\"step\": \"threshold\", \"a\": {a}, \"b\": {b}}"
+  expect refusal(book_with([step, collateral_step]))
+    == if by_rating.reversed().is_sorted() {
+      "it was accepted"
+    } else {
+      "x: a threshold can't rise as the rating falls"
+    }
+}
+
 test "two agreements can't share a name" {
   entry = entry_with([collateral_step])
   expect refusal("[{entry}, {entry}]") == "x: another agreement has the same name"

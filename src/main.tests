@@ -392,8 +392,8 @@ test "probe exits with 1 for a dispute at just one rating of either party" with 
     expect run_command("probe book.json").exit_code == 0
 
     limited = each(
-      `{"base": "unlimited", "by_rating": {"AAA": 0}}`,
-      `{"base": "unlimited", "by_rating": {"BBB+": "unlimited", "BBB": 0}}`,
+      `{"base": "unlimited", "by_rating": {"C": "unlimited", "D": 0}}`,
+      `{"base": 0, "by_rating": {"C": "unlimited"}}`,
       `{"base": 0, "by_rating": {"D": "unlimited"}}`,
     )
 

@@ -43,6 +43,12 @@ pub data Terms {
 // Returns what counts toward the collateral required. Only the part that's held can be returned.
 pub fn Terms.cover(self) -> Amount { @held + @awaited }
 
+pub fn Threshold.exceeds(self, other: Threshold) -> Bool {
+  :limited(other_limit) = other else return false
+  :limited(limit) = self else return true
+  limit > other_limit
+}
+
 // Returns the part of an amount that's over the threshold.
 pub fn Threshold.excess(self, amount: Balance) -> Money {
   match self {

@@ -32,12 +32,14 @@ const grades: List<Text> = ["AA", "A", "A-", "BBB", "BBB-"]
 const directions: List<Text> = ["up", "down", "nearest"]
 
 fn random_firm(edit rng: random.Rng, name: Str) -> Firm {
+  // A threshold can't rise as the rating falls.
+  thresholds = List.filled_by(3, _ => rng.below(40)).sorted()
   Firm {
     name,
     rating: rng.below(grades.size + 1),
-    threshold_from_a: if rng.below(6) == 0 { none } else { rng.below(40) },
-    threshold_from_bbb: rng.below(40),
-    base_threshold: rng.below(40),
+    threshold_from_a: if rng.below(6) == 0 { none } else { thresholds[2] },
+    threshold_from_bbb: thresholds[1],
+    base_threshold: thresholds[0],
     independent_amount: rng.below(30),
     minimum: rng.below(25),
     bond_discount: rng.below(101),

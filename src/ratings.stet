@@ -81,3 +81,24 @@ pub spec fn Schedule.never_rises(self) -> Bool {
     }
   }
 }
+
+// Returns true if some rating gets a larger threshold than a better one does.
+pub fn Schedule.rises(self) -> Bool {
+  claim if not result { @never_rises() }
+  claim if result and @has_distinct_floors() { not @never_rises() }
+
+  // This is the base, unless there's a band for D. Then no rating gets the base.
+  lowest = @threshold_for(:d)
+  @bands.any(band => {
+    lowest.exceeds(band.threshold)
+      or @bands.any(
+        other => not other.floor.is_at_least(band.floor) and other.threshold.exceeds(band.threshold)
+      )
+  })
+}
+
+pub spec fn Schedule.has_distinct_floors(self) -> Bool {
+  every band in @bands {
+    every other in @bands { band.floor != other.floor or band == other }
+  }
+}
