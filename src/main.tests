@@ -1047,3 +1047,39 @@ test "thresholds may be equal, and with a band for D the base may be anything" w
       """,
   )
 }
+
+test "a second stock can't hide a shortfall in the first" with scenarios {
+  with_book(() => {
+    write_book([with_alder("Elm", "1000000")])
+    for party in ["Elm", "Alder"] {
+      entry = free("cash", "GBP", "5").replace("Alder Bank", party)
+      write_file("{party.lower_ascii()}.json", "[{entry}]")
+    }
+
+    expect run_command("settle book.json --stock elm.json").exit_code == 1
+    expect run_command("settle book.json --stock elm.json --stock alder.json")
+      == refused("--stock was given twice (see --help)")
+  })
+}
+
+test "a second agreement can't drop the call on the first" with scenarios {
+  with_book(() => {
+    write_book([with_alder("Elm", "1000000"), with_alder("Fir", "1000000")])
+    expect run_command("call book.json --agreement elm --agreement fir")
+      == refused("--agreement was given twice (see --help)")
+  })
+}
+
+test "every command refuses any option that's repeated, even with one value" with scenarios {
+  with_book(() => {
+    write_stock([])
+    command = each("call", "explain", "probe", "settle")
+    var options: List<Text> = ["--agreement birch", "--exposure 5"]
+    if command == "settle" { options.push("--stock stock.json") }
+    option = each(options)
+    again = option.replace(" ", each(" ", "="))
+    once = "book.json {options.join(" ")}"
+    expect run_command("{command} {each("{again} {once}", "{once} {again}")}")
+      == refused("{option.cut(' ').0} was given twice (see --help)")
+  })
+}
