@@ -19,7 +19,7 @@ The last one prints:
 
     collateral: birch: Alder Bank holds equity worth USD 500,000.00, which is ineligible
 
-Each command takes `--agreement` to pick one agreement, and then `--exposure` to replace its exposure. The exit code is 0 on success, 1 if `probe` found a dispute or `settle` printed a delivery that's short, 2 for a mistake in the book, the stock or the command line or if main.foreign is missing, and 3 if Python failed or output was lost.
+Each command takes `--agreement` to pick one agreement, and then `--exposure` to replace its exposure. An option that's given twice is refused, even with the same value. The exit code is 0 on success, 1 if `probe` found a dispute or `settle` printed a delivery that's short, 2 for a mistake in the book, the stock or the command line or if main.foreign is missing, and 3 if Python failed or output was lost.
 
 ## The book
 A book is a JSON list of agreements, as in examples/book.json. Each has a `name`, a `currency`, two parties `a` and `b`, the `exposure` that b owes a (negative if a owes b), and its `steps`. A party has a `name`, and may have a `rating` from AAA to D and a list of the assets that it `holds` from the other party. A holding has an `asset` and a `market_value`, and may have a `lot`, which only `settle` uses. A book is refused whole if an agreement's name, its currency or a party's name is blank, or if an agreement's two parties have the same name. One party may be in many agreements.

@@ -137,7 +137,7 @@ fn run(command: Command) -> u8 {
 }
 
 fn main() -> u8 {
-  command = cli.read<Command>("collateral") catch e {
+  command = cli.read<Command>("collateral", reject_repeats: true) catch e {
     // For a number that's too long for Money, cli would only blame its decimal places.
     if e.reason is :invalid and "{e.name}" == "--exposure" {
       return cli.report(cli.invalid("collateral", "--exposure {money.exposure_misfit}"))
