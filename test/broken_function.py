@@ -63,5 +63,20 @@ def check_stops_at(at, added_source):
     return messages
 
 
-for statement in ["os.kill(os.getpid(), 9)", "sys.exit(1)", "return None"]:
-    check_stops_at(1, failing_at(answers_each, statement))
+# The runtime logs these as a crash, ahead of the program's own message.
+CRASHES = ["os.kill(os.getpid(), 9)", "os.kill(os.getpid(), 15)", "os.abort()", "os._exit(0)", "os._exit(1)"]
+EXITS = ["sys.exit(0)", "sys.exit(1)", "raise KeyboardInterrupt", "raise MemoryError", "1 / 0"]
+NOT_AMOUNTS = ["None", "'x'", "[]", "True", "0.5", "float('nan')", "10**40"] + [
+    f"Decimal('{text}')" for text in ["NaN", "sNaN", "Infinity", "0.001", "1e16"]
+]
+
+# Each failure comes at the first and the last answer of each agreement, and between them.
+for statement in CRASHES + EXITS + [f"return {value}" for value in NOT_AMOUNTS]:
+    for at in range(len(NAMES)):
+        for answer in [0, answers_each // 2, answers_each - 1]:
+            messages = check_stops_at(at, failing_at(at * answers_each + answer, statement))
+            assert statement in CRASHES or len(messages) == 1, (statement, messages)
+
+# A function that can't be loaded doesn't answer either.
+for statement in CRASHES + EXITS + ["def (", "del margin_call"]:
+    check_stops_at(0, statement)
