@@ -2,6 +2,7 @@
 
 ## Open questions
 - Should a party that loses its rating be able to gain a threshold? With a band for D, the base may be anything, as the owner asked. So with `{"base": 5000000, "by_rating": {"D": 0}}`, a defaulter whose rating is withdrawn, or left out of the book, gets 5,000,000. That isn't taken to be a downgrade.
+- Does rule 18 have to cover the program's own processes too? Stet's runtime starts Python before the book is read, from a second process of the program's. If Python is killed as it starts, the exit code is 2, and if that second process is killed, it's usually 101. No agreement is named, since the runtime ends the program itself. Only a wrapper around the program could change that.
 
 ## Rules that must always hold
 1. Nobody is asked for a transfer when the unrounded amount is below their minimum, even for a last balance.
@@ -21,9 +22,11 @@
 15. A book in which nothing is awaited gets the same output as it did before a party could have `awaiting`, except where a later rule changes it.
 16. An independent amount counts once. With thresholds of zero, in either order, the collateral required for a less that for b is the exposure, plus b's independent amount, less a's.
 17. In an accepted book, a downgrade never raises a threshold.
+18. Whenever the old function fails to answer, `probe` exits with 3 and names the agreement.
 
 ## Other rules
 - The old function is given the threshold in force and, as the value held, the discounted value held plus the value awaited. So a dispute is never about how those figures were worked out.
+- The old function's answer has to be a Decimal or an int, in whole cents. Anything else, such as a float or a string, is no answer. `probe` stops at the first failure, and doesn't ask again.
 - Each party's collateral is worked out separately, with its own test of the minimum. So when the exposure changes sides, one party may both return and deliver.
 - An amount exactly at the minimum is transferred, even if rounding then takes it below the minimum. An amount that rounds to zero isn't.
 - To the nearest multiple, a half rounds up.

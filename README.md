@@ -74,6 +74,8 @@ The old function is given the same net independent amount as the agreement uses,
 
 The Python function only gives an amount. Its working and the reasons come from a copy of its known faults in src/faults.stet, and are shown only if that copy gives the same amount. Otherwise the reason is "not a known fault".
 
+If the old function fails to answer, `probe` stops with exit code 3 and a message that names the agreement, which gets no verdict. Reports already printed stay. That covers a function that raises an exception, exits, hangs, gives no number or can't be loaded, and a Python process that dies. In the last case, Stet's runtime logs a stack trace ahead of the message. If Python dies between two calls, it's started again and the probe carries on. NOTES.md has two failures that the program can't catch.
+
 ## What's proved
 **The calls.** These start from an agreement's decoded JSON, and stop at the transfer, before it's printed. But for the one on counting once, the rules on amounts take each party's collateral by itself.
 - An agreement is refused if its parties' names are printed alike, if a step is repeated or out of order, if it has no `collateral` step, or if a threshold rises as the rating falls. Once it's decoded, nothing else in the agreement itself gets it refused.
@@ -118,6 +120,7 @@ The models in src/model.tests and src/stock_model.tests work in whole cents, and
 - That the working leads to its result. A test does what each line says, knowing nothing of the terms, for the agreement and for the old function.
 - That each boundary is probed, that no dispute is missed unless it's down to the rounding of returns alone and the report says that those recur and can go on past a row, and so that an agreement is never wrongly called clean. On agreements of a few cents, the probes and ranges are compared with the real Python function at every exposure.
 - That the old function is given the right figures, that a probe's causes are the fewest faults that give its answer, and that today's call is probed at today's exposure and rating.
+- That `probe` exits with 3 and names the agreement when the old function fails to answer. A script breaks the real function in 22 ways, at the start, middle and end of each agreement.
 - That the known faults account for all that the Python function does. The probes are placed for those faults, so a new fault elsewhere could be missed, and the agreement called clean.
 
 ## What's checked as it runs

@@ -1,5 +1,6 @@
 // Calls the documentation unit's old Python function. legacy.py answers the port.
 import glue
+import tasks
 import ./money { Amount, Balance, Exposure, Rounding }
 
 // All that the old function is told about one party's side of an agreement.
@@ -23,7 +24,12 @@ pub data Failure { message: LogLine }
 pub fn ask(inputs: Inputs, exposures: [Exposure]) -> List<Balance> {
   claim if succeeds { result.size == exposures.size }
 
-  match Legacy.margin_calls(inputs, exposures) {
+  // The call panics if Python's process dies.
+  reply = tasks.isolated(() => Legacy.margin_calls(inputs, exposures)) catch tasks.StopReport(_) {
+    fail Failure { message: "the old function crashed before it answered" }
+  }
+
+  match reply {
     :ok(answers) if answers.size == exposures.size => answers
     :ok(_) => fail Failure { message: "the old function gave the wrong number of answers" }
     :failed(e) => fail Failure { message: "the old function failed: {e.message}" }

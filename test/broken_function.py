@@ -31,7 +31,7 @@ pathlib.Path("book.json").write_text(json.dumps([agreement(name) for name in NAM
 
 
 def probe(added_source):
-    old_function.write_text(f"import os, sys\n{sound_source}\n{added_source}\n")
+    old_function.write_text(f"import os, signal, sys\n{sound_source}\n{added_source}\n")
     return subprocess.run([f"./{program.name}", "probe", "book.json"], capture_output=True, text=True)
 
 
@@ -64,7 +64,7 @@ def check_stops_at(at, added_source):
 
 
 # The runtime logs these as a crash, ahead of the program's own message.
-CRASHES = ["os.kill(os.getpid(), 9)", "os.kill(os.getpid(), 15)", "os.abort()", "os._exit(0)", "os._exit(1)"]
+CRASHES = ["os.kill(os.getpid(), 9)", "signal.raise_signal(11)", "os.abort()", "os._exit(0)", "os._exit(1)"]
 EXITS = ["sys.exit(0)", "sys.exit(1)", "raise KeyboardInterrupt", "raise MemoryError", "1 / 0"]
 NOT_AMOUNTS = ["None", "'x'", "[]", "True", "0.5", "float('nan')", "10**40"] + [
     f"Decimal('{text}')" for text in ["NaN", "sNaN", "Infinity", "0.001", "1e16"]
