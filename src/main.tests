@@ -1083,3 +1083,26 @@ test "every command refuses any option that's repeated, even with one value" wit
       == refused("{option.cut(' ').0} was given twice (see --help)")
   })
 }
+
+test "a book is refused if an asset on a giver's list is blank" with scenarios {
+  check_refused_whole(
+    deal("elm", "GBP", "5", alder, Firm { name: "Elm", may_give: "'': 0" }),
+    `"[1].steps[0].b.": its name can't be blank`,
+  )
+}
+
+test "a book is refused if a holding's asset is blank" with scenarios {
+  check_refused_whole(
+    with_alder("Elm", "5", holds_one("", "5")),
+    `"[1].a.holds[0].asset": can't be blank`,
+  )
+}
+
+test "a book is refused if two agreements' names print alike" with scenarios {
+  with_book(() => {
+    write_book([elm.replace("elm", `x\u0001`), elm.replace("elm", `x\u0002`), elm])
+    expect run_command(
+      "{each("call", "explain", "probe", "settle")} book.json {each("", "--agreement elm")}"
+    ) == refused(`book.json: "x\x02": another agreement has the same name`)
+  })
+}
