@@ -62,6 +62,13 @@ pub fn parse(source: [u8]) -> List<Agreement> {
     }
   }
 
+  // No two agreements' names are printed alike.
+  claim if succeeds {
+    every later in 0..result.size {
+      every earlier in 0..later { not print_alike(result[earlier].name, result[later].name) }
+    }
+  }
+
   entries = json.decode_strict<List<Entry>>(source) catch e {
     if e.path.cut('.').1 == "exposure" and "{e.reason}" == "is out of range" {
       fail Invalid { place: e.path, reason: money.exposure_misfit }

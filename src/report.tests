@@ -2,6 +2,7 @@
 import random
 import ./book
 import ./model { Deal, Leg, dollars }
+import ./stock
 
 fn printed_calls(deal: Deal) -> List<Text> {
   calls(book.parse(deal.book())[0]).lines().map(line => "{line}").sorted()
@@ -67,4 +68,53 @@ test "a call names its agreement, its currency and two different parties, or its
       expect calls(book.parse(text)[0]) == "{title}: {giver} delivers {unit} 1.00 to {holder}\n"
     else => expect book.parse(text) fails book.Invalid { .. }
   }
+}
+
+// Returns an agreement under which Birch owes 1.00. Its parts have ' in place of JSON's quotes.
+fn entry(name: Str, holds: Str = "", may_give: Str = "", is_swapped: Bool = false) -> Text {
+  (holder, giver) = if is_swapped { ("b", "a") } else { ("a", "b") }
+  source = "\{'name': '{name}', 'currency': 'USD', 'exposure': {if is_swapped { -1 } else { 1 }}, "
+    + "'{holder}': \{'name': 'Alder', 'holds': [{holds}]}, '{giver}': \{'name': 'Birch'}, "
+    + "'steps': [\{'step': 'collateral', '{holder}': \{}, '{giver}': \{{may_give}}}]}"
+  source.replace("'", `"`)
+}
+
+fn check_refused(source: Str, words: Str) {
+  _ = book.parse(source) catch e {
+    expect "{e.reason}".contains(words)
+    return
+  }
+
+  panic("it was accepted")
+}
+
+test "each agreement's lines have a name of their own, or the book is refused" {
+  (first, second) = (each(names), each(names))
+  source = "[{entry(first.0)}, {entry("x")}, {entry(second.0)}]"
+  match (first.1, second.1) {
+    (some(one), some(other)) if one != other => expect book.parse(source)
+        .map(agreement => calls(agreement))
+      == [one, "x", other].map(title => "{title}: Birch delivers USD 1.00 to Alder\n")
+    (some(_), some(_)) => check_refused(source, "same name")
+    else => check_refused(source, "blank")
+  }
+}
+
+test "a warning names its asset, or the book is refused" {
+  (written, printed) = each(names)
+  source =
+    "[{entry("x", "\{'asset': '{written}', 'market_value': 0.01}", is_swapped: each(false, true))}]"
+  asset = printed else return check_refused(source, "blank")
+  expect warnings(book.parse(source)[0])
+    == ["x: Alder holds {asset} worth USD 0.01, which is ineligible"]
+}
+
+test "a choice names its asset, or the book is refused" {
+  (written, printed) = each(names)
+  source = "[{entry("x", may_give: "'{written}': 0", is_swapped: each(false, true))}]"
+  asset = printed else return check_refused(source, "blank")
+  agreements = book.parse(source)
+  var free = stock.Stock([])
+  expect settled_calls(agreements[0], settlement.settle(agreements, edit free)[0])
+    == "x: Birch delivers USD 1.00 to Alder\n  choice: {asset} worth 1.00\n"
 }
