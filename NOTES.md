@@ -14,7 +14,7 @@
 7. The printed working has the agreement's own figures, and doing what its lines say leads to its result.
 8. The threshold and the independent amount are applied in the order that the agreement declares.
 9. `call` and `settle` warn once of each ineligible holding that's worth anything, and of no other.
-10. Every printed transfer names its agreement, its currency and two different parties.
+10. Every printed transfer names its agreement, its currency and two different parties. No two agreements' names print alike, and no asset's is blank.
 11. No more of a stock entry or a holding is promised than there is, across the whole book.
 12. A delivery's pieces count for at least the call, unless it's reported short with nothing usable left.
 13. A return never lowers the value held by more than the call.
@@ -37,9 +37,9 @@
 - A party has one rating, on the scale of S&P and Fitch. An unrated party gets the base threshold.
 - All of an agreement's figures are in its one currency, with at most two decimal places, and a discount has at most four. More are refused, and never rounded.
 - No figure, nor the total of a party's holdings at market value and what it awaits, may exceed 1,000,000,000,000,000, so that no sum can overflow. In a probe, "up to" and "from" reach that limit. An exposure that's over it is refused with its range. A stock's total has no limit.
-- A name that has only white space and zero-width characters is blank. A blank asset is refused in a stock, but not in a book.
-- Two parties have the same name if it's printed the same, and every control character is printed as U+FFFD. Names that differ in case or spacing are different. A stock's names have to match the book's exactly, and not just print the same.
-- A book with any mistake is refused whole. That includes an unknown field, a repeated step and two agreements with one name.
+- A name that has only white space and zero-width characters is blank.
+- Two agreements, or an agreement's two parties, have the same name if it's printed the same, and every control character is printed as U+FFFD. Assets aren't compared in that way. A stock's names, and the one after `--agreement`, have to match the book's exactly, and not just print the same.
+- A book with any mistake is refused whole. That includes an unknown field and a repeated step.
 - A `lot` is a figure like any other, so a bad one in a book is refused even by the commands that ignore it. It may be larger than its entry or holding, which then moves whole or not at all.
 - An entry that's worth nothing, or has been used up, is still an entry, so its party gets no choices.
 - An entry that one agreement skips is still there for the next, whose discount may differ.

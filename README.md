@@ -22,7 +22,9 @@ The last one prints:
 Each command takes `--agreement` to pick one agreement, and then `--exposure` to replace its exposure. An option that's given twice is refused, even with the same value. The exit code is 0 on success, 1 if `probe` found a dispute or `settle` printed a delivery that's short, 2 for a mistake in the book, the stock or the command line or if main.foreign is missing, and 3 if Python failed or output was lost.
 
 ## The book
-A book is a JSON list of agreements, as in examples/book.json. Each has a `name`, a `currency`, two parties `a` and `b`, the `exposure` that b owes a (negative if a owes b), and its `steps`. A party has a `name`, and may have a `rating` from AAA to D and a list of the assets that it `holds` from the other party. A holding has an `asset` and a `market_value`, and may have a `lot`, which only `settle` uses. A book is refused whole if an agreement's name, its currency or a party's name is blank, or if an agreement's two parties have the same name. One party may be in many agreements.
+A book is a JSON list of agreements, as in examples/book.json. Each has a `name`, a `currency`, two parties `a` and `b`, the `exposure` that b owes a (negative if a owes b), and its `steps`. A party has a `name`, and may have a `rating` from AAA to D and a list of the assets that it `holds` from the other party. A holding has an `asset` and a `market_value`, and may have a `lot`, which only `settle` uses. One party may be in many agreements.
+
+A book is refused whole if an agreement's name, its currency, a party's name or an asset is blank, whether that asset is held or on a giver's list. It's also refused if two agreements, or an agreement's two parties, have the same name, as they do if they differ only in which control characters they have. Names that only look alike are different names, such as `Elm` and `Elm ` with a space, or two ways of encoding an accent.
 
 A party may also have `awaiting`, the amount that it has already called from the other and not yet received, as in `"awaiting": 600000`. It's zero by default, takes no discount, and counts toward the limit on the total of that party's holdings. Every command counts it along with the value held, so it isn't called for again, and a working shows it as `Less the value awaited`. It can bring on a return, but **a return is still cut to the value held,** since what hasn't arrived can't be sent back.
 
@@ -79,6 +81,7 @@ If the old function fails to answer, `probe` stops with exit code 3 and a messag
 ## What's proved
 **The calls.** These start from an agreement's decoded JSON, and stop at the transfer, before it's printed. But for the one on counting once, the rules on amounts take each party's collateral by itself.
 - An agreement is refused if its parties' names are printed alike, if a step is repeated or out of order, if it has no `collateral` step, or if a threshold rises as the rating falls. Once it's decoded, nothing else in the agreement itself gets it refused.
+- In an accepted book, no two agreements' names are printed alike.
 - An agreement keeps its name and its currency, and each declared term goes to its own party.
 - The threshold and the independent amount are applied in the order that the agreement declares.
 - An independent amount counts once. With thresholds of zero, in either order, the collateral required for a less that for b is the exposure, plus b's independent amount, less a's. With any thresholds that are declared first, the same goes for the part of the exposure that's over its threshold.
@@ -112,11 +115,11 @@ If the old function fails to answer, `probe` stops with exit code 3 and a messag
 
 ## What's only tested
 The models in src/model.tests and src/stock_model.tests work in whole cents, and share no code with the program.
-- Decoding the JSON, refusing a blank name, a figure or a total that's over the limit, or two agreements with one name, and that a step which isn't declared has no effect.
+- Decoding the JSON, refusing a blank name or asset, a figure or a total that's over the limit, or an option that's given twice, accepting agreements whose names differ, and that a step which isn't declared has no effect.
 - All that's printed, and the exit codes. The model checks the calls for 6,000 agreements, each written both ways round, and each line of `explain` for 2,000. For 600, it checks the probe's verdict, each cell of its tables and each line of its worked examples.
 - Reading or refusing a stock, who gets choices, and all that `settle` prints. Its output and exit code are compared with a model that tries every piece, for 1,000 books, whole and with `--agreement` and `--exposure`.
 - That `call` and `settle` warn of just the right holdings, in order, on drawn books, and that a printed call has its agreement, its currency and two different names.
-- That a book in which nothing is awaited gets the same output as before there was `awaiting`. The tests from then still expect the same text.
+- That `awaiting` changes nothing in a book in which nothing is awaited.
 - That the working leads to its result. A test does what each line says, knowing nothing of the terms, for the agreement and for the old function.
 - That each boundary is probed, that no dispute is missed unless it's down to the rounding of returns alone and the report says that those recur and can go on past a row, and so that an agreement is never wrongly called clean. On agreements of a few cents, the probes and ranges are compared with the real Python function at every exposure.
 - That the old function is given the right figures, that a probe's causes are the fewest faults that give its answer, and that today's call is probed at today's exposure and rating.

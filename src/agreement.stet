@@ -1,8 +1,8 @@
 // An agreement between two parties, and the transfers that it calls for.
-import printf
 import ./collateral { Discounts, Holding, Holdings }
 import ./margin { Order, Terms, TransferTerms }
 import ./money { Amount, Exposure, Money, Rounding }
+import ./names { Name, print_alike }
 import ./ratings { Rating, Schedule }
 
 pub type Side = a | b
@@ -10,13 +10,6 @@ pub type Side = a | b
 pub table Side.other(self) -> Side {
   :a => :b
   :b => :a
-}
-
-pub type Name = Text where not it.is_blank(), "can't be blank"
-
-// Every control character is printed as the same mark, so that can't be all that tells names apart.
-pub fn print_alike(first: Str, second: Str) -> Bool {
-  printf.replace_control_chars(first) == printf.replace_control_chars(second)
 }
 
 pub data Party {

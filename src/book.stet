@@ -1,9 +1,11 @@
 // Reads a book, which is a JSON list of agreements that each declare their steps.
 import json { Json }
-import ./agreement { Agreement, Name, Party, print_alike }
+import printf
+import ./agreement { Agreement, Party }
 import ./collateral { Discounts, Holdings }
 import ./margin { Threshold }
 import ./money { Amount, Exposure, Rounding }
+import ./names { Name, print_alike }
 import ./ratings { Band, Rating, Schedule }
 
 data Entry is Json {
@@ -77,10 +79,19 @@ pub fn parse(source: [u8]) -> List<Agreement> {
     fail Invalid { place: e.path, reason: e.reason }
   }
 
-  var names = Set<Text>()
-  for entry in entries {
-    if names.has(entry.name) { fail entry.invalid("another agreement has the same name") }
-    names.add(entry.name)
+  var printed_names = Set<Text>()
+  for at, entry in entries {
+    invariant every done in entries[..at] {
+      printed_names.has(printf.replace_control_chars(done.name))
+    }
+
+    invariant every later in 0..at {
+      every earlier in 0..later { not print_alike(entries[earlier].name, entries[later].name) }
+    }
+
+    printed = printf.replace_control_chars(entry.name)
+    if printed_names.has(printed) { fail entry.invalid("another agreement has the same name") }
+    printed_names.add(printed)
   }
 
   entries.map(entry => entry.agreement())

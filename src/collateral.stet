@@ -1,6 +1,7 @@
 // Values the assets that a party holds.
 import json { Json }
 import ./money { Amount, Money, Multiple, cent, max_amount }
+import ./names { Name }
 
 pub type FourPlaces = Decimal(4)
 pub type Percent = FourPlaces where 0 <= it <= 100
@@ -8,10 +9,10 @@ pub type Percent = FourPlaces where 0 <= it <= 100
 const whole: Percent = 100
 
 // The discount on each kind of asset that's eligible. Any other kind is ineligible.
-pub type Discounts = Map<Text, Percent>
+pub type Discounts = Map<Name, Percent>
 
 // A lot is the market value of the smallest unit that can move.
-pub data Holding is Json { asset: Text, market_value: Amount, lot: Multiple = cent }
+pub data Holding is Json { asset: Name, market_value: Amount, lot: Multiple = cent }
 
 pub type Holdings = List<Holding>
   where it.sum(holding => i128(holding.market_value.units)) <= max_amount.units,

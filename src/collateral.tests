@@ -17,7 +17,7 @@ test "a part of a cent is dropped" {
 }
 
 test "an asset that isn't listed by exactly that name counts for nothing" {
-  expect value_of(each("equity", "Cash", ""), 1000) == 0
+  expect value_of(each("equity", "Cash", "cash "), 1000) == 0
 }
 
 test least_to_cover {

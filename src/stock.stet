@@ -1,9 +1,10 @@
 // What the parties have free to give, and what's left of it as deliveries draw on it.
 import json { Json }
-import ./agreement { Agreement, Name }
+import ./agreement { Agreement }
 import ./book { Invalid }
 import ./collateral { Discounts, Holding, Percent, counted, discounted, least_to_cover }
 import ./money { Amount, Money, Multiple, cent }
+import ./names { Name }
 import ./pieces { Pick, Piece }
 
 pub data Entry { party: Text, currency: Text, left: Holding }
