@@ -1,4 +1,5 @@
 # Reviews
+The ticket in 8894ad3 dealt with the second review's bug, questions 1, 4 and 11, and the agreements that print alike in 16. The owner wants no change for the other questions.
 
 ## 2027-01-09, at 98b17fb
 **No bug found.** There are some questions for the owner below.
