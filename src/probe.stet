@@ -124,6 +124,7 @@ proof fn joining_hides_no_agreement(terms: Terms, low: Probe, high: Probe) {
       terms.movement(exposure) != faults.replay(terms, exposure, Fault.all)
     }
   } by {
+    // Each answer at this exposure lies between its answers at the two probes.
     margin.more_exposure_never_calls_less(terms, low.exposure, exposure)
     margin.more_exposure_never_calls_less(terms, exposure, high.exposure)
     faults.faults_keep_answers_in_order(terms, low.exposure, exposure)

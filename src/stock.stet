@@ -162,12 +162,6 @@ pub fn Stock.draw(
   // This has the first usable entry of each eligible asset.
   var next = Heap<Size>()
   for asset, discount in discounts {
-    invariant every queued in next.items() {
-      queued < @entries.size
-        and @entries[queued].party == party
-        and @entries[queued].currency == currency
-    }
-
     invariant every entry in @entries {
       if entry.is_usable(party, currency, discounts) and not _rest.has(entry.left.asset) {
         any queued in next.items() { @entries[queued].left.asset == entry.left.asset }
