@@ -76,7 +76,11 @@ The old function is given the same net independent amount as the agreement uses,
 
 The Python function only gives an amount. Its working and the reasons come from a copy of its known faults in src/faults.stet, and are shown only if that copy gives the same amount. Otherwise the reason is "not a known fault".
 
-If the old function fails to answer, `probe` stops with exit code 3 and a message that names the agreement, which gets no verdict. Reports already printed stay. That covers a function that raises an exception, exits, hangs, gives no number or can't be loaded, and a Python process that dies. In the last case, Stet's runtime logs a stack trace ahead of the message. If Python dies between two calls, it's started again and the probe carries on. NOTES.md has two failures that the program can't catch.
+If the old function fails to answer, `probe` stops with exit code 3 and a message that names the agreement, which gets no verdict. Reports already printed stay. That covers a function that raises an exception, exits, hangs, gives no number or can't be loaded, and a Python process that dies. In the last case, Stet's runtime logs a stack trace ahead of the message. If Python dies between two calls, it's started again and the probe carries on.
+
+## Limits
+- A party whose rating is withdrawn or left out gets the base threshold, even if that's larger than its last one. With `{"base": 5000000, "by_rating": {"D": 0}}`, a defaulter that loses its rating gets 5,000,000.
+- Exit code 3 is promised for the old function's failures. It isn't promised if Python is killed before the book is read, or if one of the program's own processes is killed.
 
 ## What's proved
 **The calls.** These start from an agreement's decoded JSON, and stop at the transfer, before it's printed. But for the one on counting once, the rules on amounts take each party's collateral by itself.
