@@ -1,28 +1,28 @@
 import ./collateral { Holding }
+import ./draft { Draft, book_of, holding, object, party, rounded, schedule, step }
 
-const independent_step = `{"step": "independent_amount", "a": 1, "b": 2}`
+const independent_step = step("independent_amount", "1", "2")
+const threshold_step = step("threshold", schedule(`"unlimited"`), schedule("3", `{"A-": 4.50}`))
+const collateral_step = step("collateral", `{"cash": 0}`, `{"bond": 2.5}`)
+const minimum_step = step("minimum", "5", "6")
+const rounding_step = draft.rounding_step(rounded("up", "7"), rounded("down", "8"))
 
-const threshold_step = `{"step": "threshold", "a": {"base": "unlimited"},`
-  + ` "b": {"base": 3, "by_rating": {"A-": 4.50}}}`
+// These have a market value of 10, and count for 9.75.
+const bonds = holding("bond", "10")
 
-const collateral_step = `{"step": "collateral", "a": {"cash": 0}, "b": {"bond": 2.5}}`
-const minimum_step = `{"step": "minimum", "a": 5, "b": 6}`
-
-const rounding_step = `{"step": "rounding", "deliveries": {"direction": "up", "multiple": 7},`
-  + ` "returns": {"direction": "down", "multiple": 8}}`
-
-fn entry_with(steps: [Str]) -> Text {
-  `{"name": "x", "currency": "EUR", "exposure": -9.99,`
-    + ` "a": {"name": "Alder", "holds": [{"asset": "bond", "market_value": 10}]},`
-    + ` "b": {"name": "Birch", "rating": "BBB+"}, "steps": [`
-    + "{steps.join(", ")}]}"
+// This has every step, and a different figure for each term.
+const full = Draft {
+  name: "x",
+  currency: "EUR",
+  exposure: "-9.99",
+  a: party("Alder", holds: [bonds]),
+  b: party("Birch", rating: `"BBB+"`),
+  steps: [independent_step, threshold_step, collateral_step, minimum_step, rounding_step],
 }
 
-fn book_with(steps: [Str]) -> Text { "[{entry_with(steps)}]" }
+const full_book = book_of([full])
 
-fn full_book() -> Text {
-  book_with([independent_step, threshold_step, collateral_step, minimum_step, rounding_step])
-}
+fn book_with(steps: [Text]) -> Text { book_of([Draft { ..full, steps }]) }
 
 // Returns why a book is refused.
 fn refusal(source: Str) -> Text {
@@ -31,7 +31,7 @@ fn refusal(source: Str) -> Text {
 }
 
 test "each term goes to its own party" {
-  [read_back] = parse(full_book()) else panic("there's one agreement")
+  [read_back] = parse(full_book) else panic("there's one agreement")
   expect read_back == Agreement {
     name: "x",
     currency: "EUR",
@@ -62,22 +62,21 @@ test "each term goes to its own party" {
 }
 
 test "a holding's lot is a cent unless it's given" {
-  expect parse(full_book())[0].a.holds[0].lot == 0.01
-  source = full_book().replace(`"market_value": 10`, `"market_value": 10, "lot": 2.50`)
-  expect parse(source)[0].a.holds[0].lot == 2.50
+  expect parse(full_book)[0].a.holds[0].lot == 0.01
+  a = party("Alder", holds: [holding("bond", "10", lot: "2.50")])
+  expect parse(book_of([Draft { ..full, a }]))[0].a.holds[0].lot == 2.50
 }
 
-// Alder's holdings have a market value of 10, and count for 9.75.
-fn book_awaiting(a: Str, b: Str) -> Text {
-  full_book()
-    .replace(`"Alder"`, `"Alder", "awaiting": ` + a)
-    .replace(`"Birch"`, `"Birch", "awaiting": ` + b)
+fn book_awaiting(a: Text, b: Text) -> Text {
+  alder = party("Alder", holds: [bonds], awaiting: a)
+  birch = party("Birch", rating: `"BBB+"`, awaiting: b)
+  book_of([Draft { ..full, a: alder, b: birch }])
 }
 
 test "each party awaits its own amount, which is zero unless it's given" {
   read_back = parse(book_awaiting("11", "12.50"))[0]
   expect read_back.a.awaiting == 11 and read_back.b.awaiting == 12.50
-  expect parse(book_awaiting("0", "0.00")) == parse(full_book())
+  expect parse(book_awaiting("0", "0.00")) == parse(full_book)
 }
 
 test "what's awaited is refused as any other figure is" {
@@ -102,8 +101,8 @@ test "what a party awaits shares one limit with the market value of its own hold
 }
 
 test "holdings that are over the limit by themselves are blamed alone" {
-  second = `"market_value": 10}, {"asset": "share", "market_value": 999999999999990.01`
-  expect refusal(full_book().replace(`"market_value": 10`, second))
+  a = party("Alder", holds: [bonds, holding("share", "999999999999990.01")])
+  expect refusal(book_of([Draft { ..full, a }]))
     == "[0].a.holds: must add up to at most 1000000000000000.00"
 }
 
@@ -135,21 +134,20 @@ const floors: List<Text> = ["AAA", "BB+", "C", "D"]
 const levels: List<Text> = ["0", "0.01", "1000000000000000", `"unlimited"`]
 
 test "a schedule is refused just if a rating would get more than a better one" {
-  var bands = List<Text>(), by_rating = List<Int>()
+  var bands = List<(Text, Text?)>(), by_rating = List<Int>()
   for floor in floors {
     if each(false, true) { continue }
     level = each(0..levels.size)
-    bands.insert(bands.size / 2, "\"{floor}\": {levels[level]}")
+    bands.insert(bands.size / 2, (floor, levels[level]))
     by_rating.push(level)
   }
 
   base = each(0..levels.size)
-  if not bands.any(band => band.starts_with(`"D"`)) { by_rating.push(base) }
+  if not bands.any(band => band.0 == "D") { by_rating.push(base) }
 
-  schedule = "\{\"base\": {levels[base]}, \"by_rating\": \{{bands.join(", ")}}}"
-  (a, b) = each<(Text, Text)>((schedule, `{"base": 0}`), (`{"base": 0}`, schedule))
-  step = "\{\"step\": \"threshold\", \"a\": {a}, \"b\": {b}}"
-  expect refusal(book_with([step, collateral_step]))
+  tried = schedule(levels[base], object(bands))
+  (a, b) = each((tried, schedule("0")), (schedule("0"), tried))
+  expect refusal(book_with([step("threshold", a, b), collateral_step]))
     == if by_rating.reversed().is_sorted() {
       "it was accepted"
     } else {
@@ -158,8 +156,7 @@ test "a schedule is refused just if a rating would get more than a better one" {
 }
 
 test "two agreements can't share a name" {
-  entry = entry_with([collateral_step])
-  expect refusal("[{entry}, {entry}]") == "x: another agreement has the same name"
+  expect refusal(book_of([full, full])) == "x: another agreement has the same name"
 }
 
 test "a term that's out of range, inexact or misspelled is refused, and the message says where" {
@@ -181,7 +178,7 @@ test "a term that's out of range, inexact or misspelled is refused, and the mess
     (`"direction": "down", `, "", "[0].steps[4].returns.direction"),
   )
 
-  expect refusal(full_book().replace(good, bad)).starts_with(place)
+  expect refusal(full_book.replace(good, bad)).starts_with(place)
 }
 
 test "any figure that's out of range is refused with its range" {
@@ -197,11 +194,11 @@ test "any figure that's out of range is refused with its range" {
   )
 
   bad = each("-", "") + if field == "bond" { "100.0001" } else { "1000000000000000.01" }
-  expect refusal(full_book().replace("\"{field}\": {good}", "\"{field}\": {bad}")).contains(range)
+  expect refusal(full_book.replace("\"{field}\": {good}", "\"{field}\": {bad}")).contains(range)
 }
 
 test "a damaged book never causes a panic" (position: u16, new_byte: u8?) {
-  var source = full_book().into_bytes()
+  var source = copy full_book.bytes
   at = Int(position) % source.size
   if new_byte is some(byte) { source[at] = byte } else { source.truncate(at) }
   _ = parse(source) catch _ { return }

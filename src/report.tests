@@ -1,6 +1,7 @@
 // Checks the way from a book's text to the printed reports against the model.
 import random
 import ./book
+import ./draft { Draft, book_of, holding, object, party, step }
 import ./model { Deal, Leg, dollars }
 import ./stock
 
@@ -57,26 +58,24 @@ const names: List<(Text, Text?)> = [
   (`Alder\t`, "Alder\u{fffd}"),
 ]
 
+// Birch owes Alder 1.00, and neither may give anything.
+const owing = Draft {
+  name: "x",
+  currency: "USD",
+  exposure: "1",
+  b: party("Birch"),
+  steps: [step("collateral", `{}`, `{}`)],
+}
+
 test "a call names its agreement, its currency and two different parties, or its book is refused" {
   (name, currency, a, b) = (each(names), each(names), each(names), each(names))
-  source = "[\{'name': '{name.0}', 'currency': '{currency.0}', 'exposure': 1, "
-    + "'a': \{'name': '{a.0}'}, 'b': \{'name': '{b.0}'}, "
-    + "'steps': [\{'step': 'collateral', 'a': \{}, 'b': \{}}]}]"
-  text = source.replace("'", `"`)
+  named = Draft { ..owing, name: name.0, currency: currency.0, a: party(a.0), b: party(b.0) }
+  text = book_of([named])
   match (name.1, currency.1, a.1, b.1) {
     (some(title), some(unit), some(holder), some(giver)) if holder != giver =>
       expect calls(book.parse(text)[0]) == "{title}: {giver} delivers {unit} 1.00 to {holder}\n"
     else => expect book.parse(text) fails book.Invalid { .. }
   }
-}
-
-// Returns an agreement under which Birch owes 1.00. Its parts have ' in place of JSON's quotes.
-fn entry(name: Str, holds: Str = "", may_give: Str = "", is_swapped: Bool = false) -> Text {
-  (holder, giver) = if is_swapped { ("b", "a") } else { ("a", "b") }
-  source = "\{'name': '{name}', 'currency': 'USD', 'exposure': {if is_swapped { -1 } else { 1 }}, "
-    + "'{holder}': \{'name': 'Alder', 'holds': [{holds}]}, '{giver}': \{'name': 'Birch'}, "
-    + "'steps': [\{'step': 'collateral', '{holder}': \{}, '{giver}': \{{may_give}}}]}"
-  source.replace("'", `"`)
 }
 
 fn check_refused(source: Str, words: Str) {
@@ -90,7 +89,7 @@ fn check_refused(source: Str, words: Str) {
 
 test "each agreement's lines have a name of their own, or the book is refused" {
   (first, second) = (each(names), each(names))
-  source = "[{entry(first.0)}, {entry("x")}, {entry(second.0)}]"
+  source = book_of([Draft { ..owing, name: first.0 }, owing, Draft { ..owing, name: second.0 }])
   match (first.1, second.1) {
     (some(one), some(other)) if one != other => expect book.parse(source)
         .map(agreement => calls(agreement))
@@ -102,8 +101,11 @@ test "each agreement's lines have a name of their own, or the book is refused" {
 
 test "a warning names its asset, or the book is refused" {
   (written, printed) = each(names)
-  source =
-    "[{entry("x", "\{'asset': '{written}', 'market_value': 0.01}", is_swapped: each(false, true))}]"
+  holder = party("Alder", holds: [holding(written, "0.01")])
+  source = book_of([
+    each(Draft { ..owing, a: holder }, Draft { ..owing, exposure: "-1", a: owing.b, b: holder }),
+  ])
+
   asset = printed else return check_refused(source, "blank")
   expect warnings(book.parse(source)[0])
     == ["x: Alder holds {asset} worth USD 0.01, which is ineligible"]
@@ -111,7 +113,15 @@ test "a warning names its asset, or the book is refused" {
 
 test "a choice names its asset, or the book is refused" {
   (written, printed) = each(names)
-  source = "[{entry("x", may_give: "'{written}': 0", is_swapped: each(false, true))}]"
+  may_give = object([(written, "0")])
+  swapped = Draft { ..owing, exposure: "-1", a: owing.b, b: owing.a }
+  source = book_of([
+    each(
+      Draft { ..owing, steps: [step("collateral", `{}`, may_give)] },
+      Draft { ..swapped, steps: [step("collateral", may_give, `{}`)] },
+    ),
+  ])
+
   asset = printed else return check_refused(source, "blank")
   agreements = book.parse(source)
   var free = stock.Stock([])
