@@ -70,3 +70,20 @@ pub fn rounding_step(deliveries: Text, returns: Text) -> Text {
 }
 
 pub const cash_or_gilts = step("collateral", `{"cash": 0, "gilt": 3}`, `{"cash": 0, "gilt": 3}`)
+
+// A stock is a `list` of these.
+pub fn stock_entry(
+  owner: Str,
+  asset: Str,
+  currency: Str,
+  market_value: Text,
+  lot: Text? = none,
+) -> Text {
+  object([
+    ("party", quoted(owner)),
+    ("asset", quoted(asset)),
+    ("currency", quoted(currency)),
+    ("market_value", market_value),
+    ("lot", lot),
+  ])
+}

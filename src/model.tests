@@ -1,6 +1,7 @@
 // A model to check the printed reports against. It counts in whole cents, and calls nothing of
 // the program's.
 import random
+import ./draft { Draft }
 
 pub data Firm {
   name: Text,
@@ -69,28 +70,24 @@ pub fn dollars(cents: Int) -> Text {
   "{if cents < 0 { "-" } else { "" }}{cents.abs() / 100}.{(cents.abs() % 100).zero_pad(2)}"
 }
 
-// The text below has < > and ' in place of JSON's braces and quotes.
 fn Firm.party(self) -> Text {
-  rating = if grades.get(@rating) is some(grade) { "'{grade}'" } else { "null" }
+  rating = if grades.get(@rating) is some(grade) { draft.quoted(grade) } else { "null" }
   holds = [("cash", @cash), ("share", @shares), ("bond", @bonds)].map(
-    ((asset, cents)) => "<'asset': '{asset}', 'market_value': {dollars(cents)}>"
+    ((asset, cents)) => draft.holding(asset, dollars(cents))
   )
-  "<'name': '{@name}', 'rating': {rating}, 'awaiting': {dollars(@awaiting)}, "
-    + "'holds': [{holds.join(", ")}]>"
+  draft.party(@name, rating, holds, dollars(@awaiting))
 }
 
 fn Firm.schedule(self) -> Text {
-  from_a = if @threshold_from_a is some(cents) { dollars(cents) } else { "'unlimited'" }
-  bands = "<'BBB': {dollars(@threshold_from_bbb)}, 'A': {from_a}>"
-  "<'base': {dollars(@base_threshold)}, 'by_rating': {bands}>"
+  from_a = if @threshold_from_a is some(cents) { dollars(cents) } else { `"unlimited"` }
+  bands = draft.object([("BBB", dollars(@threshold_from_bbb)), ("A", from_a)])
+  draft.schedule(dollars(@base_threshold), bands)
 }
 
-fn Rule.rounding(self) -> Text {
-  "<'direction': '{@direction}', 'multiple': {dollars(@multiple)}>"
-}
+fn Rule.rounding(self) -> Text { draft.rounded(@direction, dollars(@multiple)) }
 
 fn Deal.step(self, name: Str, term: fn(Firm) -> Text) -> Text {
-  "<'step': '{name}', 'a': {term(@a)}, 'b': {term(@b)}>"
+  draft.step(name, term(@a), term(@b))
 }
 
 // Returns the text of a book that has just this deal.
@@ -98,15 +95,16 @@ pub fn Deal.book(self) -> Text {
   var steps: List<Text> = [
     @step("independent_amount", firm => dollars(firm.independent_amount)),
     @step("threshold", firm => firm.schedule()),
-    @step("collateral", firm => "<'cash': 0, 'bond': {firm.bond_discount}>"),
+    @step("collateral", firm => draft.object([("cash", "0"), ("bond", "{firm.bond_discount}")])),
     @step("minimum", firm => dollars(firm.minimum)),
-    "<'step': 'rounding', 'deliveries': {@deliveries.rounding()}, 'returns': {@returns.rounding()}>",
+    draft.rounding_step(@deliveries.rounding(), @returns.rounding()),
   ]
 
   if @is_threshold_first { steps.swap(0, 1) }
-  source = "[<'name': 'x', 'currency': 'USD', 'exposure': {dollars(@exposure)}, "
-    + "'a': {@a.party()}, 'b': {@b.party()}, 'steps': [{steps.join(", ")}]>]"
-  source.replace("<", `{`).replace(">", `}`).replace("'", `"`)
+  exposure = dollars(@exposure)
+  draft.book_of([
+    Draft { name: "x", currency: "USD", exposure, a: @a.party(), b: @b.party(), steps },
+  ])
 }
 
 fn Rule.round(self, cents: Int) -> Int {

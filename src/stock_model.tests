@@ -1,6 +1,7 @@
 // A model of `settle`, written from the ticket's words. It counts in whole cents, tries every
 // piece in turn, and calls nothing of the program's.
 import random
+import ./draft { Draft }
 import ./model { dollars }
 
 // There are few names, so that agreements often compete for one entry.
@@ -64,44 +65,51 @@ pub fn random_world(edit rng: random.Rng) -> World {
   World { deals, stock }
 }
 
-// The text below has < > and ' in place of JSON's braces and quotes.
-fn as_json(items: [Text]) -> Text {
-  "[{items.join(", ")}]".replace("<", `{`).replace(">", `}`).replace("'", `"`)
-}
-
-fn Item.fields(self) -> Text {
-  lot = if @lot == 1 { "" } else { ", 'lot': {dollars(@lot)}" }
-  "'asset': '{@asset}', 'market_value': {dollars(@cents)}{lot}"
+// A lot of one cent is the default, so it's left out.
+fn Item.written_lot(self) -> Text? {
+  if @lot == 1 { none } else { dollars(@lot) }
 }
 
 fn Firm.party(self) -> Text {
-  "<'name': '{@name}', 'awaiting': {dollars(@awaiting)}, "
-    + "'holds': {as_json(@holds.map(item => "<{item.fields()}>"))}>"
+  holds = @holds.map(item => draft.holding(item.asset, dollars(item.cents), item.written_lot()))
+  draft.party(@name, holds: holds, awaiting: dollars(@awaiting))
 }
 
 fn Firm.discounts(self) -> Text {
-  "<{@may_give.map(((asset, percent)) => "'{asset}': {percent}").join(", ")}>"
+  draft.object(@may_give.map(((asset, percent)) => (asset, "{percent}")))
 }
 
 // Each agreement is named by its position.
 pub fn World.book_text(self) -> Text {
-  as_json(List.filled_by(@deals.size, at => {
+  draft.book_of(List.filled_by(@deals.size, at => {
     deal = @deals[at]
-    rule = "<'direction': 'up', 'multiple': {dollars(deal.multiple)}>"
-    "<'name': '{at}', 'currency': '{deal.currency}', 'exposure': {dollars(deal.exposure)}, "
-      + "'a': {deal.a.party()}, 'b': {deal.b.party()}, 'steps': ["
-      + "<'step': 'collateral', 'a': {deal.a.discounts()}, 'b': {deal.b.discounts()}>, "
-      + "<'step': 'minimum', 'a': {dollars(deal.minimum)}, 'b': {dollars(deal.minimum)}>, "
-      + "<'step': 'rounding', 'deliveries': {rule}, 'returns': {rule}>]>"
+    rule = draft.rounded("up", dollars(deal.multiple))
+    Draft {
+      name: "{at}",
+      currency: deal.currency,
+      exposure: dollars(deal.exposure),
+      a: deal.a.party(),
+      b: deal.b.party(),
+      steps: [
+        draft.step("collateral", deal.a.discounts(), deal.b.discounts()),
+        draft.step("minimum", dollars(deal.minimum), dollars(deal.minimum)),
+        draft.rounding_step(rule, rule),
+      ],
+    }
   }))
 }
 
 pub fn World.stock_text(self) -> Text {
-  as_json(
-    @stock.map(
-      free => "<'party': '{free.party}', 'currency': '{free.currency}', {free.item.fields()}>"
+  draft.list(@stock.map(free => {
+    item = free.item
+    draft.stock_entry(
+      free.party,
+      item.asset,
+      free.currency,
+      dollars(item.cents),
+      item.written_lot(),
     )
-  )
+  }))
 }
 
 // Returns what this much of an asset counts for when the firm gives it.
