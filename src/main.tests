@@ -8,7 +8,8 @@ import ./stock_model
 
 const sample: [u8] = embed "../examples/book.json"
 
-fn with_book(scene: fn()) {
+// Runs a scene on a machine that has main, and the example book as book.json.
+pub fn with_book(scene: fn()) {
   scenarios.run(main, autostart: false, () => {
     write_file("book.json", sample)
     scene()
@@ -30,21 +31,6 @@ fn write_book(entries: [Text]) { write_file("book.json", "[{entries.join(", ")}]
 
 fn refused(message: Str) -> CommandResult {
   CommandResult { exit_code: 2, stderr: "collateral: {message}\n" }
-}
-
-test "call prints what's due under each agreement" with scenarios {
-  with_book(() => {
-    expect run_command("call book.json") == CommandResult {
-      stdout: """
-        birch: no transfer
-        cedar: Cedar Fund delivers EUR 500,000.00 to Alder Bank
-        damson: Alder Bank returns GBP 291,000.00 to Damson Securities
-        damson: Alder Bank delivers GBP 1,250,000.00 to Damson Securities
-
-        """,
-      stderr: "collateral: birch: Alder Bank holds equity worth USD 500,000.00, which is ineligible\n",
-    }
-  })
 }
 
 test "call warns of a holding that counts for nothing because it's misspelled" with scenarios {
@@ -128,17 +114,6 @@ test "call and settle warn once of each ineligible holding that's worth anything
     expect run_command("explain book.json").stderr == ""
     expect run_command("settle book.json").stderr == result.stderr
     expect run_command("settle book.json --agreement x").stderr == second.warnings("x")
-  })
-}
-
-test "one agreement can be tried at another exposure" with scenarios {
-  with_book(() => {
-    expect run_command("call book.json --agreement birch --exposure 8153999.99").stdout
-      == "birch: no transfer\n"
-    expect run_command("call book.json --agreement birch --exposure 8154000").stdout
-      == "birch: Birch Capital delivers USD 250,000.00 to Alder Bank\n"
-    expect run_command("call book.json --agreement birch --exposure -5").stdout
-      == "birch: Alder Bank returns USD 2,900,000.00 to Birch Capital\n"
   })
 }
 
@@ -759,67 +734,6 @@ fn holds_one(asset: Str, market_value: Str) -> Text {
   ", 'holds': [\{'asset': '{asset}', 'market_value': {market_value}}]"
 }
 
-fn check_calls(entries: [Text], expected: Str) {
-  with_book(() => {
-    write_book(entries)
-    expect run_command("call book.json") == CommandResult { stdout: expected }
-  })
-}
-
-test "what's on its way isn't called for again" with scenarios {
-  check_calls(
-    [
-      with_alder("Elm", "1000000", awaits("600000") + holds_one("cash", "400000")),
-      with_alder("Fir", "1000000", awaits("0") + holds_one("cash", "400000")),
-    ],
-    "elm: no transfer\nfir: Fir delivers GBP 600,000.00 to Alder\n",
-  )
-}
-
-test "the minimum and the rounding apply to what's left after what's awaited" with scenarios {
-  check_calls(
-    [
-      with_alder("Elm", "699999.99", awaits("600000"), steps: usual_steps),
-      with_alder("Fir", "700000", awaits("600000"), steps: usual_steps),
-      with_alder("Hazel", "700000.01", awaits("600000"), steps: usual_steps),
-    ],
-    """
-      elm: no transfer
-      fir: Fir delivers GBP 100,000.00 to Alder
-      hazel: Hazel delivers GBP 110,000.00 to Alder
-
-      """,
-  )
-}
-
-test "party b can await too, and what's awaited takes no discount" with scenarios {
-  fields = awaits("500000.25") + holds_one("gilt", "1000000")
-  steps = `{'step': 'threshold', 'a': {'base': 250000}, 'b': {'base': 0}}, ` + cash_or_gilts
-  check_calls(
-    [with_alder("Elm", "-2000000", "", fields, steps)],
-    "elm: Alder delivers GBP 279,999.75 to Elm\n",
-  )
-}
-
-test "what's awaited can bring on a return, but only of what's held" with scenarios {
-  fields = awaits("200000") + holds_one("cash", "500000")
-  check_calls(
-    [
-      with_alder("Elm", "575000", fields, steps: usual_steps),
-      with_alder("Fir", "0", fields, steps: usual_steps),
-      with_alder("Gum", "0", awaits("200000") + holds_one("gilt", "100"), steps: usual_steps),
-      with_alder("Hazel", "0", awaits("200000"), steps: usual_steps),
-    ],
-    """
-      elm: Alder returns GBP 120,000.00 to Elm
-      fir: Alder returns GBP 500,000.00 to Fir
-      gum: Alder returns GBP 97.00 to Gum
-      hazel: no transfer
-
-      """,
-  )
-}
-
 test "a book is refused if what's awaited is negative" with scenarios {
   check_refused_whole(
     with_alder("Elm", "1000000", awaits("-1")),
@@ -940,41 +854,6 @@ fn elm_with_threshold_first() -> Text {
   with_alder("Elm", "-1000000", steps: steps)
 }
 
-test "an independent amount counts once, in either order" with scenarios {
-  check_calls(
-    [
-      elm_with_threshold_first(),
-      with_alder("Fir", "-1000000", steps: before_collateral([
-        step("independent_amount", "0", "500000"),
-        fixed_thresholds("0", "0"),
-      ])),
-      with_alder(
-        "Gum",
-        "1000000",
-        holds_one("cash", "600000"),
-        holds_one("cash", "100000"),
-        before_collateral([
-          fixed_thresholds("50000", "250000"),
-          step("independent_amount", "500000", "200000"),
-        ]),
-      ),
-      with_alder("Hazel", "100000", steps: before_collateral([
-        fixed_thresholds("0", "250000"),
-        step("independent_amount", "200000", "500000"),
-      ])),
-    ],
-    """
-      elm: Elm delivers GBP 500,000.00 to Alder
-      elm: Alder delivers GBP 1,000,000.00 to Elm
-      fir: Alder delivers GBP 500,000.00 to Fir
-      gum: Gum delivers GBP 150,000.00 to Alder
-      gum: Alder delivers GBP 200,000.00 to Gum
-      hazel: Hazel delivers GBP 300,000.00 to Alder
-
-      """,
-  )
-}
-
 test "after a threshold, only one working has a line for the independent amount" with scenarios {
   with_book(() => {
     write_book([elm_with_threshold_first()])
@@ -1025,26 +904,6 @@ test "a book is refused if a schedule is written backward, whatever today's rati
   check_refused_whole(
     with_schedule("Gum", each("'D'", "'AAA'", "null"), backward),
     "gum: a threshold can't rise as the rating falls",
-  )
-}
-
-test "thresholds may be equal, and with a band for D the base may be anything" with scenarios {
-  schedule =
-    `{'base': 300000, 'by_rating': {'D': 0, 'AA': 'unlimited', 'BBB': 200000, 'A': 200000}}`
-  check_calls(
-    [
-      with_schedule("Elm", "'AA'", schedule),
-      with_schedule("Fir", "'BBB'", schedule),
-      with_schedule("Gum", "'BBB-'", schedule),
-      with_schedule("Hazel", "null", schedule),
-    ],
-    """
-      elm: no transfer
-      fir: Fir delivers GBP 800,000.00 to Alder
-      gum: Gum delivers GBP 1,000,000.00 to Alder
-      hazel: Hazel delivers GBP 700,000.00 to Alder
-
-      """,
   )
 }
 
