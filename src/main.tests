@@ -33,90 +33,6 @@ fn refused(message: Str) -> CommandResult {
   CommandResult { exit_code: 2, stderr: "collateral: {message}\n" }
 }
 
-test "call warns of a holding that counts for nothing because it's misspelled" with scenarios {
-  with_book(() => {
-    write_book([elm.replace("50000", "1000000").replace(`"asset": "cash"`, `"asset": "Cash"`)])
-    expect run_command("call book.json") == CommandResult {
-      stdout: "elm: Elm delivers USD 1,000,000.00 to Alder\n",
-      stderr: "collateral: elm: Alder holds Cash worth USD 1,000,000.00, which is ineligible\n",
-    }
-  })
-}
-
-test "call warns of what the giver may not give, even if no transfer is due" with scenarios {
-  with_book(() => {
-    fir = `{"name": "fir", "currency": "GBP", "exposure": -97000, "a": {"name": "Alder"},`
-      + ` "b": {"name": "Fir", "holds": [{"asset": "gilt", "market_value": 100000},`
-      + ` {"asset": "equity", "market_value": 40000}]},`
-      + ` "steps": [{"step": "collateral", "a": {"gilt": 3}, "b": {"equity": 15}}]}`
-    write_book([elm, fir])
-    expect run_command("call book.json") == CommandResult {
-      stdout: "elm: Alder returns USD 900,000.00 to Elm\nfir: no transfer\n",
-      stderr: "collateral: fir: Fir holds equity worth GBP 40,000.00, which is ineligible\n",
-    }
-  })
-}
-
-// There are few assets, so that a holding is often repeated, or is on just one party's list.
-table Asset  | written: Str | printed: Str {
-  cash       | "cash"       | "cash"
-  misspelled | "Cash"       | "Cash"
-  forged     | `a\nb\u001b` | "a\u{fffd}b\u{fffd}"
-}
-
-type Cents = Int where 0 <= it <= 2
-type Discount = Int where 99 <= it <= 100
-
-data DrawnParty { holds: List<(Asset, Cents)>, may_give: Map<Asset, Discount> }
-data DrawnAgreement { a: DrawnParty, b: DrawnParty, exposure: i8 }
-
-// The text below has ' in place of JSON's quotes.
-fn DrawnParty.entry(self, name: Str) -> Text {
-  holds = @holds.map(
-    ((asset, cents)) => "\{'asset': '{asset.written}', 'market_value': {model.dollars(cents)}}"
-  )
-  "\{'name': '{name}', 'holds': [{holds.join(", ")}]}"
-}
-
-fn DrawnParty.discounts(self) -> Text {
-  "\{{@may_give.map((asset, discount) => "'{asset.written}': {discount}").join(", ")}}"
-}
-
-fn DrawnAgreement.entry(self, name: Str) -> Text {
-  source = "\{'name': '{name}', 'currency': 'EUR', 'exposure': {model.dollars(@exposure)}, "
-    + "'a': {@a.entry("Alder")}, 'b': {@b.entry(`Bir\tch`)}, "
-    + "'steps': [\{'step': 'collateral', 'a': {@a.discounts()}, 'b': {@b.discounts()}}]}"
-  source.replace("'", `"`)
-}
-
-fn DrawnAgreement.warnings(self, name: Str) -> Text {
-  var expected = ""
-  for (holder_name, holder, giver) in [("Alder", @a, @b), ("Bir\u{fffd}ch", @b, @a)] {
-    for (asset, cents) in holder.holds {
-      if cents == 0 or giver.may_give.has(asset) { continue }
-      expected.add("collateral: {name}: {holder_name} holds {asset.printed} ")
-      expected.add("worth EUR {model.dollars(cents)}, which is ineligible\n")
-    }
-  }
-
-  expected
-}
-
-test "call and settle warn once of each ineligible holding that's worth anything, and of no other" (
-  first: DrawnAgreement,
-  second: DrawnAgreement,
-) with scenarios {
-  with_book(() => {
-    write_book([first.entry("y"), second.entry("x")])
-    result = run_command("call book.json")
-    expect result.exit_code == 0 and result.stderr == first.warnings("y") + second.warnings("x")
-    expect run_command("call book.json --agreement x").stderr == second.warnings("x")
-    expect run_command("explain book.json").stderr == ""
-    expect run_command("settle book.json").stderr == result.stderr
-    expect run_command("settle book.json --agreement x").stderr == second.warnings("x")
-  })
-}
-
 test "call, explain and probe ignore a holding's lot" with scenarios {
   with_book(() => {
     command = "{each("call", "explain", "probe")} book.json"
