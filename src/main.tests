@@ -2,11 +2,12 @@
 import glue
 import random
 import server/scenarios { CommandResult, run_command, write_file }
+import ./commands/scene { write_changed_book }
 import ./legacy { Legacy }
 import ./model
 import ./stock_model
 
-const sample: [u8] = embed "../examples/book.json"
+pub const sample: [u8] = embed "../examples/book.json"
 
 // Runs a scene on a machine that has main, and the example book as book.json.
 pub fn with_book(scene: fn()) {
@@ -14,10 +15,6 @@ pub fn with_book(scene: fn()) {
     write_file("book.json", sample)
     scene()
   })
-}
-
-fn write_changed_book(before: Str, after: Str) {
-  write_file("book.json", sample.replace(before, after))
 }
 
 // Alder holds 1,000,000 of cash, and is owed 50,000.
@@ -150,47 +147,6 @@ test "output that's lost ends a command with 3" with scenarios {
     )
     process.close_output()
     expect process.wait_for_exit(10s) == 3
-  })
-}
-
-test "explain shows the rating, each holding and each step" with scenarios {
-  with_book(() => {
-    expect run_command("explain book.json --agreement birch --exposure 6000000").stdout == """
-      birch: Alder Bank returns USD 1,900,000.00 to Birch Capital
-
-        Collateral for Alder Bank
-          Rating of Birch Capital                                       A
-          Holds cash worth 944,000.00, less 0%                 944,000.00
-          Holds treasury worth 2,000,000.00, less 2%         1,960,000.00
-          Holds equity worth 500,000.00, ineligible                  0.00
-          Exposure                                           6,000,000.00
-          Less the threshold, stopping at zero               5,000,000.00
-          Collateral required                                1,000,000.00
-          Less the value held                                2,904,000.00
-          Unrounded amount                                  -1,904,000.00
-          Minimum, which is met                                100,000.00
-          Rounded down to a multiple of 10,000.00            1,900,000.00
-          Result                                      return 1,900,000.00
-
-        Collateral for Birch Capital
-          Exposure                              -6,000,000.00
-          Less the threshold, stopping at zero      unlimited
-          Collateral required                            0.00
-          Less the value held                            0.00
-          Unrounded amount                               0.00
-          Result                                      nothing
-
-
-      """
-  })
-}
-
-test "explain shows a discount to its last place" with scenarios {
-  with_book(() => {
-    (discount, value) = each(("2.5", "1,950,000.00"), ("0.0125", "1,999,750.00"), ("100", "0.00"))
-    write_changed_book(`"treasury": 2`, `"treasury": ` + discount)
-    expect model.rows(run_command("explain book.json").stdout)
-      .has("Holds treasury worth 2,000,000.00, less {discount}% | {value}")
   })
 }
 
@@ -664,40 +620,6 @@ test "a book is refused if what's awaited takes the holdings over their limit" w
   )
 }
 
-test "explain shows the value awaited, but only where there is one" with scenarios {
-  with_book(() => {
-    fields = awaits("500000") + holds_one("gilt", "300000")
-    write_book([with_alder("Elm", "1000000", fields, steps: usual_steps)])
-    expect run_command("explain book.json") == CommandResult {
-      stdout: """
-        elm: Elm delivers GBP 210,000.00 to Alder
-
-          Collateral for Alder
-            Holds gilt worth 300,000.00, less 3%           291,000.00
-            Exposure                                     1,000,000.00
-            Less the threshold, stopping at zero                 0.00
-            Collateral required                          1,000,000.00
-            Less the value held                            291,000.00
-            Less the value awaited                         500,000.00
-            Unrounded amount                               209,000.00
-            Minimum, which is met                          100,000.00
-            Rounded up to a multiple of 10,000.00          210,000.00
-            Result                                 deliver 210,000.00
-
-          Collateral for Elm
-            Exposure                              -1,000,000.00
-            Less the threshold, stopping at zero           0.00
-            Collateral required                            0.00
-            Less the value held                            0.00
-            Unrounded amount                               0.00
-            Result                                      nothing
-
-
-        """,
-    }
-  })
-}
-
 test "probe shows that the old function would return what's only awaited" with scenarios {
   with_book(() => {
     write_book([with_alder("Elm", "100000", awaits("600000") + holds_one("cash", "400000"))])
@@ -768,39 +690,6 @@ fn before_collateral(steps: [Text]) -> Text { "{steps.join(", ")}, {cash_or_gilt
 fn elm_with_threshold_first() -> Text {
   steps = before_collateral([fixed_thresholds("0", "0"), step("independent_amount", "0", "500000")])
   with_alder("Elm", "-1000000", steps: steps)
-}
-
-test "after a threshold, only one working has a line for the independent amount" with scenarios {
-  with_book(() => {
-    write_book([elm_with_threshold_first()])
-    expect run_command("explain book.json") == CommandResult {
-      stdout: """
-        elm: Elm delivers GBP 500,000.00 to Alder
-        elm: Alder delivers GBP 1,000,000.00 to Elm
-
-          Collateral for Alder
-            Exposure                                   -1,000,000.00
-            Less the threshold, stopping at zero                0.00
-            Plus the net independent amount               500,000.00
-            Collateral required                           500,000.00
-            Less the value held                                 0.00
-            Unrounded amount                              500,000.00
-            Minimum, which is met                               0.00
-            Result                                deliver 500,000.00
-
-          Collateral for Elm
-            Exposure                                      1,000,000.00
-            Less the threshold, stopping at zero                  0.00
-            Collateral required                           1,000,000.00
-            Less the value held                                   0.00
-            Unrounded amount                              1,000,000.00
-            Minimum, which is met                                 0.00
-            Result                                deliver 1,000,000.00
-
-
-        """,
-    }
-  })
 }
 
 test "the old function is given the same net independent amount" {
