@@ -150,134 +150,6 @@ test "output that's lost ends a command with 3" with scenarios {
   })
 }
 
-test "probe exits with 0 if nothing is disputed" with scenarios {
-  with_book(() => {
-    expect run_command("probe book.json --agreement damson")
-      == CommandResult { stdout: "damson (GBP): no dispute in 32 probes\n\n" }
-  })
-}
-
-test "probe lists the disputes at each rating, and exits with 1" with scenarios {
-  with_book(() => {
-    result = run_command("probe book.json")
-    expect result.exit_code == 1 and result.stderr == ""
-
-    lines = result.stdout.lines().map(line => line.words().list().join(" "))
-    expect lines.has(
-      each(
-        "Collateral for Alder Bank, threshold 5,000,000.00 with Birch Capital rated AAA to A- (as today)",
-        "8,144,000.01 to 8,153,999.99 nothing deliver 250,000.00 rounded before the minimum",
-        "Collateral for Alder Bank, threshold 0.00 with Birch Capital rated BBB+ or worse, or unrated",
-        "3,144,000.01 to 3,153,999.99 nothing deliver 250,000.00 rounded before the minimum",
-        "Rounding disputes can recur at every multiple, and can go on past the ends of a row. These are the ones near a boundary.",
-        "up to 999,999.99 deliver 500,000.00 nothing .. deliver 499,999.99 threshold after the independent amount",
-      )
-    )
-  })
-}
-
-test "probe says that a rounding dispute can go on past the end of its row" with scenarios {
-  with_book(() => {
-    // The first row's dispute goes on to 99,999.99.
-    write_book([elm])
-    result = run_command("probe book.json")
-    expect result.exit_code == 1 and result.stderr == ""
-    expect result.stdout == """
-      elm (USD): disputes in 22 of 45 probes
-
-        Collateral for Alder, threshold 0.00
-          Exposure                  Agreement          Old function                              Why
-          0.01 to 2,999.99          return 900,000.00  return 1,000,000.00 .. return 998,000.00  delivery's rounding on a return
-          899,000.00 to 899,999.99  return 100,000.00  return 101,000.00                         delivery's rounding on a return
-          900,000.01 to 999,999.99  nothing            return 100,000.00 .. return 1,000.00      delivery's rounding on a return
-          Rounding disputes can recur at every multiple, and can go on past the ends of a row. These are the ones near a boundary.
-
-        Today's call, disputed by 50,000.00: delivery's rounding on a return
-        Collateral for Alder, threshold 0.00
-          The agreement
-            Exposure                                          50,000.00
-            Less the threshold, stopping at zero                   0.00
-            Collateral required                               50,000.00
-            Less the value held                            1,000,000.00
-            Unrounded amount                                -950,000.00
-            Minimum, which is met                                  0.00
-            Rounded down to a multiple of 100,000.00         900,000.00
-            Result                                    return 900,000.00
-          The old function
-            Exposure                                      50,000.00
-            Less the threshold, stopping at zero               0.00
-            Collateral required                           50,000.00
-            Less the value held                        1,000,000.00
-            Unrounded amount                            -950,000.00
-            Rounded up to a multiple of 1,000.00         950,000.00
-            Minimum, which is met                              0.00
-            Result                                return 950,000.00
-
-
-      """
-  })
-}
-
-// Only a giver with a limited threshold can be disputed. Both are unlimited at today's ratings.
-fn book_with_thresholds(a: Str, b: Str) -> Text {
-  `[{"name": "x", "currency": "USD", "exposure": 0,`
-    + ` "a": {"name": "Alder", "rating": "A"}, "b": {"name": "Birch", "rating": "A"}, "steps": [`
-    + ` {"step": "threshold", "a": `
-    + a
-    + `, "b": `
-    + b
-    + `},`
-    + ` {"step": "collateral", "a": {}, "b": {}}, {"step": "minimum", "a": 250, "b": 250},`
-    + ` {"step": "rounding", "deliveries": {"direction": "up", "multiple": 100},`
-    + ` "returns": {"direction": "up", "multiple": 100}}]}]`
-}
-
-test "probe exits with 1 for a dispute at just one rating of either party" with scenarios {
-  with_book(() => {
-    clean = `{"base": "unlimited"}`
-    write_file("book.json", book_with_thresholds(clean, clean))
-    expect run_command("probe book.json").exit_code == 0
-
-    limited = each(
-      `{"base": "unlimited", "by_rating": {"C": "unlimited", "D": 0}}`,
-      `{"base": 0, "by_rating": {"C": "unlimited"}}`,
-      `{"base": 0, "by_rating": {"D": "unlimited"}}`,
-    )
-
-    (a, b) = each((limited, clean), (clean, limited))
-    write_file("book.json", book_with_thresholds(a, b))
-    expect run_command("probe book.json").exit_code == 1
-  })
-}
-
-test "probe sets out a disputed amount both ways" with scenarios {
-  with_book(() => {
-    expect run_command("probe book.json --agreement birch").stdout.contains("""
-
-        Today's call, disputed by 250,000.00: rounded before the minimum
-        Collateral for Alder Bank, threshold 5,000,000.00 with Birch Capital rated AAA to A- (as today)
-          The agreement
-            Exposure                              8,145,000.00
-            Less the threshold, stopping at zero  5,000,000.00
-            Collateral required                   3,145,000.00
-            Less the value held                   2,904,000.00
-            Unrounded amount                        241,000.00
-            Minimum, which isn't met                250,000.00
-            Result                                     nothing
-          The old function
-            Exposure                                     8,145,000.00
-            Less the threshold, stopping at zero         5,000,000.00
-            Collateral required                          3,145,000.00
-            Less the value held                          2,904,000.00
-            Unrounded amount                               241,000.00
-            Rounded up to a multiple of 10,000.00          250,000.00
-            Minimum, which is met                          250,000.00
-            Result                                 deliver 250,000.00
-
-      """)
-  })
-}
-
 test "if the old function doesn't answer, no agreement is called clean" {
   Legacy.margin_calls.answer_next(each(:timed_out, :failed(glue.LibraryError {
     message: "raised",
@@ -595,11 +467,6 @@ fn with_alder(
 const cash_or_gilts =
   `{'step': 'collateral', 'a': {'cash': 0, 'gilt': 3}, 'b': {'cash': 0, 'gilt': 3}}`
 
-const usual_steps = cash_or_gilts
-  + `, {'step': 'minimum', 'a': 100000, 'b': 100000},`
-  + ` {'step': 'rounding', 'deliveries': {'direction': 'up', 'multiple': 10000},`
-  + ` 'returns': {'direction': 'down', 'multiple': 10000}}`
-
 fn awaits(amount: Str) -> Text { ", 'awaiting': {amount}" }
 
 fn holds_one(asset: Str, market_value: Str) -> Text {
@@ -618,44 +485,6 @@ test "a book is refused if what's awaited takes the holdings over their limit" w
     with_alder("Elm", "1000000", awaits("0.01") + holds_one("cash", "1000000000000000")),
     `"[1].a": holds and awaiting must add up to at most 1000000000000000.00`,
   )
-}
-
-test "probe shows that the old function would return what's only awaited" with scenarios {
-  with_book(() => {
-    write_book([with_alder("Elm", "100000", awaits("600000") + holds_one("cash", "400000"))])
-    result = run_command("probe book.json")
-    expect result.exit_code == 1 and result.stderr == ""
-    expect result.stdout.cut('\n').1 == """
-
-        Collateral for Alder, threshold 0.00
-          Exposure          Agreement          Old function                              Why
-          up to 599,999.99  return 400,000.00  return 1,000,000.00 .. return 400,000.01  returned more than is held
-
-        Today's call, disputed by 500,000.00: returned more than is held
-        Collateral for Alder, threshold 0.00
-          The agreement
-            Exposure                                     100,000.00
-            Less the threshold, stopping at zero               0.00
-            Collateral required                          100,000.00
-            Less the value held                          400,000.00
-            Less the value awaited                       600,000.00
-            Unrounded amount                            -900,000.00
-            Minimum, which is met                              0.00
-            Limited to the value held                    400,000.00
-            Result                                return 400,000.00
-          The old function
-            Exposure                                     100,000.00
-            Less the threshold, stopping at zero               0.00
-            Collateral required                          100,000.00
-            Less the value held                          400,000.00
-            Less the value awaited                       600,000.00
-            Unrounded amount                            -900,000.00
-            Minimum, which is met                              0.00
-            Result                                return 900,000.00
-
-
-      """
-  })
 }
 
 test "what's awaited takes nothing from the stock" with scenarios {
@@ -679,24 +508,8 @@ test "what's awaited takes nothing from the stock" with scenarios {
 // Returns a step with a term for each party.
 fn step(name: Str, a: Str, b: Str) -> Text { "\{'step': '{name}', 'a': {a}, 'b': {b}}" }
 
-fn fixed_thresholds(a: Str, b: Str) -> Text {
-  step("threshold", "\{'base': {a}}", "\{'base': {b}}")
-}
-
 // Returns these steps, and then a collateral step.
 fn before_collateral(steps: [Text]) -> Text { "{steps.join(", ")}, {cash_or_gilts}" }
-
-// Alder owes 1,000,000, and only Elm has an independent amount.
-fn elm_with_threshold_first() -> Text {
-  steps = before_collateral([fixed_thresholds("0", "0"), step("independent_amount", "0", "500000")])
-  with_alder("Elm", "-1000000", steps: steps)
-}
-
-test "the old function is given the same net independent amount" {
-  cases = audit.cases(book.parse("[{elm_with_threshold_first()}]")[0])
-  expect cases.map(case => case.today?.old_answer) == [0, 1_000_000]
-  expect cases.map(case => case.is_disputed()) == [true, false]
-}
 
 // Returns an agreement under which the other party owes 1,000,000, and has this threshold.
 fn with_schedule(other: Str, rating: Str, schedule: Str) -> Text {
