@@ -1,11 +1,8 @@
 // These tests run the real main on a simulated machine.
 import glue
-import random
 import server/scenarios { CommandResult, run_command, write_file }
-import ./commands/scene { write_changed_book }
+import ./commands/scene { refused, write_changed_book, write_stock }
 import ./legacy { Legacy }
-import ./model
-import ./stock_model
 
 pub const sample: [u8] = embed "../examples/book.json"
 
@@ -25,20 +22,6 @@ const elm = `{"name": "elm", "currency": "USD", "exposure": 50000,`
   + ` "returns": {"direction": "down", "multiple": 100000}}]}`
 
 fn write_book(entries: [Text]) { write_file("book.json", "[{entries.join(", ")}]") }
-
-fn refused(message: Str) -> CommandResult {
-  CommandResult { exit_code: 2, stderr: "collateral: {message}\n" }
-}
-
-test "call, explain and probe ignore a holding's lot" with scenarios {
-  with_book(() => {
-    command = "{each("call", "explain", "probe")} book.json"
-    write_book([elm])
-    without_lot = run_command(command)
-    write_book([elm.replace(`"asset": "cash"`, `"asset": "cash", "lot": 700000`)])
-    expect run_command(command) == without_lot
-  })
-}
 
 test "a wrong command line is refused" with scenarios {
   with_book(() => {
@@ -172,211 +155,12 @@ data Firm { name: Text, holds: Text = "", may_give: Text = "" }
 
 const alder = Firm { name: "Alder Bank" }
 
-fn damson(alder_may_give: Str) -> Text {
-  deal(
-    "damson",
-    "GBP",
-    "-1250000",
-    Firm { ..alder, holds: `{'asset': 'gilt', 'market_value': 300000}`, may_give: alder_may_give },
-    Firm { name: "Damson Securities", may_give: "'cash': 0, 'gilt': 3" },
-    `, {'step': 'minimum', 'a': 100000, 'b': 100000}`,
-  )
-}
-
-test "settle offers each asset that can cover a delivery, in the giver's order" with scenarios {
-  with_book(() => {
-    giver = Firm { name: "Elm", may_give: "'junk': 99.9999, 'treasury': 50" }
-    write_book([
-      damson("'gilt': 3, 'equity': 100, 'cash': 0"),
-      deal("elm", "USD", "2000000000000", alder, giver),
-      deal("fir", "USD", "0", alder, Firm { name: "Fir" }),
-    ])
-
-    expect run_command("settle book.json") == CommandResult {
-      stdout: """
-        damson: Alder Bank returns GBP 291,000.00 to Damson Securities
-          gilt worth 300,000.00, counting for 291,000.00
-        damson: Alder Bank delivers GBP 1,250,000.00 to Damson Securities
-          choice: gilt worth 1,288,659.80
-          choice: cash worth 1,250,000.00
-        elm: Elm delivers USD 2,000,000,000,000.00 to Alder Bank
-          choice: treasury worth 4,000,000,000,000.00
-        fir: no transfer
-
-        """,
-    }
-  })
-}
-
-test "settle says what lots keep back from a return, and still exits with 0" with scenarios {
-  with_book(() => {
-    holds = `{'asset': 'equity', 'market_value': 500000},`
-      + ` {'asset': 'treasury', 'market_value': 1000000, 'lot': 100000},`
-      + ` {'asset': 'bond', 'market_value': 50000, 'lot': 50000},`
-      + ` {'asset': 'cash', 'market_value': 2500}`
-    giver = Firm { name: "Elm", may_give: "'cash': 0, 'treasury': 2, 'bond': 10" }
-    rounding = `, {'step': 'rounding', 'deliveries': {'direction': 'up', 'multiple': 10000},`
-      + ` 'returns': {'direction': 'down', 'multiple': 10000}}`
-    write_book([deal("elm", "USD", "735000", Firm { ..alder, holds }, giver, rounding)])
-    expect run_command("settle book.json") == CommandResult {
-      stdout: """
-        elm: Alder Bank returns USD 290,000.00 to Elm
-          treasury worth 200,000.00, counting for 196,000.00
-          bond worth 50,000.00, counting for 45,000.00
-          cash worth 2,500.00, counting for 2,500.00
-          kept back 46,500.00
-
-        """,
-      stderr: "collateral: elm: Alder Bank holds equity worth USD 500,000.00, which is ineligible\n",
-    }
-  })
-}
-
-test "settle returns to the cent, and exits with 1 if a delivery has no choice" with scenarios {
-  with_book(() => {
-    holds = `{'asset': 'gilt', 'market_value': 100.00}`
-    with_cash = Firm { ..alder, holds: holds + `, {'asset': 'cash', 'market_value': 0.01}` }
-    write_book([
-      deal(
-        "elm",
-        "GBP",
-        "-0.50",
-        Firm { ..alder, may_give: "'gilt': 3" },
-        Firm { name: "Elm", holds },
-      ),
-      deal("fir", "GBP", "96.99", with_cash, Firm {
-        name: "Fir",
-        may_give: "'gilt': 3, 'cash': 100",
-      }),
-      deal(
-        "gum",
-        "GBP",
-        "47.50",
-        Firm { ..alder, holds },
-        Firm { name: "Gum", may_give: "'gilt': 50" },
-      ),
-      deal("hazel", "GBP", "5", alder, Firm { name: "Hazel", may_give: "'equity': 100" }),
-    ])
-
-    expect run_command("settle book.json") == CommandResult {
-      exit_code: 1,
-      stdout: """
-        elm: Elm returns GBP 96.50 to Alder Bank
-          gilt worth 99.48, counting for 96.50
-        fir: Alder Bank returns GBP 0.01 to Fir
-          gilt worth 0.01, counting for 0.01
-        gum: Alder Bank returns GBP 2.50 to Gum
-          gilt worth 5.00, counting for 2.50
-        hazel: Hazel delivers GBP 5.00 to Alder Bank
-          short by 5.00
-
-        """,
-    }
-  })
-}
-
-fn write_stock(entries: [Text]) { write_file("stock.json", "[{entries.join(", ")}]") }
-
 // Returns an entry of Alder Bank's. Its figures are the market value, and any lot after that.
 fn free(asset: Str, currency: Str, figures: Str) -> Text {
   "\{'party': 'Alder Bank', 'asset': '{asset}', 'currency': '{currency}', 'market_value': {figures}}".replace(
     "'",
     `"`,
   )
-}
-
-test "settle delivers from the stock, in its order and the agreement's currency" with scenarios {
-  with_book(() => {
-    write_book([damson("'cash': 0, 'gilt': 3")])
-    write_stock([
-      free("equity", "GBP", "5000000"),
-      free("cash", "USD", "9000000"),
-      free("cash", "GBP", "400000"),
-      free("gilt", "GBP", "2000000, 'lot': 10000"),
-      free("cash", "GBP", "50000"),
-    ])
-
-    expect run_command("settle book.json --stock stock.json") == CommandResult {
-      stdout: """
-        damson: Alder Bank returns GBP 291,000.00 to Damson Securities
-          gilt worth 300,000.00, counting for 291,000.00
-        damson: Alder Bank delivers GBP 1,250,000.00 to Damson Securities
-          cash worth 400,000.00, counting for 400,000.00
-          gilt worth 880,000.00, counting for 853,600.00
-          over by 3,600.00
-
-        """,
-    }
-  })
-}
-
-// Alder Bank delivers under four agreements, and has too little for them all.
-fn write_scarce_stock() {
-  write_book([
-    deal("elm", "GBP", "-600000", Firm { ..alder, may_give: "'gilt': 3" }, Firm { name: "Elm" }),
-    deal(
-      "fir",
-      "GBP",
-      "500000",
-      Firm { name: "Fir" },
-      Firm { ..alder, may_give: "'cash': 0, 'gilt': 5" },
-    ),
-    deal(
-      "gum",
-      "GBP",
-      "-200000",
-      Firm { ..alder, may_give: "'cash': 0, 'gilt': 3" },
-      Firm { name: "Gum" },
-    ),
-    deal("hazel", "GBP", "97000", alder, Firm { name: "Hazel", may_give: "'gilt': 3" }),
-    deal("ivy", "EUR", "-1000", Firm { ..alder, may_give: "'cash': 0" }, Firm { name: "Ivy" }),
-  ])
-
-  write_stock([free("gilt", "GBP", "1050000, 'lot': 100000"), free("cash", "GBP", "250000")])
-}
-
-test "one stock serves the whole book, and only a giver with no entry gets choices" with scenarios {
-  with_book(() => {
-    write_scarce_stock()
-    expect run_command("settle book.json --stock stock.json") == CommandResult {
-      exit_code: 1,
-      stdout: """
-        elm: Alder Bank delivers GBP 600,000.00 to Elm
-          gilt worth 700,000.00, counting for 679,000.00
-          over by 79,000.00
-        fir: Alder Bank delivers GBP 500,000.00 to Fir
-          gilt worth 350,000.00, counting for 332,500.00
-          cash worth 167,500.00, counting for 167,500.00
-        gum: Alder Bank delivers GBP 200,000.00 to Gum
-          cash worth 82,500.00, counting for 82,500.00
-          short by 117,500.00
-        hazel: Hazel delivers GBP 97,000.00 to Alder Bank
-          choice: gilt worth 100,000.00
-        ivy: Alder Bank delivers EUR 1,000.00 to Ivy
-          short by 1,000.00
-
-        """,
-    }
-  })
-}
-
-test "one agreement is settled after the earlier ones, and sets the exit code" with scenarios {
-  with_book(() => {
-    write_scarce_stock()
-    command = "settle book.json --stock stock.json --agreement"
-    expect run_command("{command} fir --exposure 300000") == CommandResult {
-      stdout: """
-        fir: Alder Bank delivers GBP 300,000.00 to Fir
-          gilt worth 350,000.00, counting for 332,500.00
-          over by 32,500.00
-
-        """,
-    }
-
-    expect run_command("{command} gum").exit_code == 1
-    expect run_command("{command} hazel").exit_code == 0
-    expect run_command("{command} oak") == refused("book.json: no agreement is named oak")
-  })
 }
 
 test "a stock with any mistake is refused whole, and the message says where" with scenarios {
@@ -422,33 +206,6 @@ test "only settle takes a stock" with scenarios {
   })
 }
 
-fn check_settled(options: Str, expected: Str) {
-  result = run_command("settle book.json --stock stock.json {options}")
-  expect result.stdout == expected
-  expect result.exit_code == if expected.contains("short by") { 1 } else { 0 }
-}
-
-test "settle matches the model, for a whole book and for one agreement" with scenarios {
-  with_book(() => {
-    var rng = random.new(each(0..20))
-    for _ in 0..50 {
-      world = stock_model.random_world(edit rng)
-      write_file("book.json", world.book_text())
-      write_file("stock.json", world.stock_text())
-      parts = world.settled()
-      check_settled("", parts.join(""))
-
-      at = rng.below(parts.size)
-      check_settled("--agreement {at}", parts[at])
-
-      var supposed = copy world
-      supposed.deals[at].exposure = rng.below(161) - 80
-      exposure = model.dollars(supposed.deals[at].exposure)
-      check_settled("--agreement {at} --exposure {exposure}", supposed.settled()[at])
-    }
-  })
-}
-
 // Returns an agreement with Alder, under which either party may give cash or gilts. The fields are
 // each party's after its name. Its parts have ' in place of JSON's quotes.
 fn with_alder(
@@ -485,24 +242,6 @@ test "a book is refused if what's awaited takes the holdings over their limit" w
     with_alder("Elm", "1000000", awaits("0.01") + holds_one("cash", "1000000000000000")),
     `"[1].a": holds and awaiting must add up to at most 1000000000000000.00`,
   )
-}
-
-test "what's awaited takes nothing from the stock" with scenarios {
-  with_book(() => {
-    write_book([with_alder("Elm", "-1000000", "", awaits("700000")), with_alder("Fir", "-294000")])
-    entries = [free("cash", "GBP", "400000"), free("gilt", "GBP", "200000, 'lot': 10000")]
-    write_stock(entries.map(entry => entry.replace("Alder Bank", "Alder")))
-    expect run_command("settle book.json --stock stock.json") == CommandResult {
-      stdout: """
-        elm: Alder delivers GBP 300,000.00 to Elm
-          cash worth 300,000.00, counting for 300,000.00
-        fir: Alder delivers GBP 294,000.00 to Fir
-          cash worth 100,000.00, counting for 100,000.00
-          gilt worth 200,000.00, counting for 194,000.00
-
-        """,
-    }
-  })
 }
 
 // Returns a step with a term for each party.

@@ -1,13 +1,19 @@
 // What the tests in this folder share. Each runs the real main, inside `with_book`.
-import server/scenarios { write_file }
+import server/scenarios { CommandResult, write_file }
 import ../draft { Draft, cash_or_gilts, holding, party, rounded, rounding_step, schedule, step }
 import ../main { sample }
 
 pub fn write_book(drafts: [Draft]) { write_file("book.json", draft.book_of(drafts)) }
 
+pub fn write_stock(entries: [Text]) { write_file("stock.json", draft.list(entries)) }
+
 // Writes the example book with one of its words or figures changed.
 pub fn write_changed_book(before: Str, after: Str) {
   write_file("book.json", sample.replace(before, after))
+}
+
+pub fn refused(message: Str) -> CommandResult {
+  CommandResult { exit_code: 2, stderr: "collateral: {message}\n" }
 }
 
 // Alder holds 1,000,000 of cash, and is owed 50,000.
