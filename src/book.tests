@@ -159,6 +159,28 @@ test "two agreements can't share a name" {
   expect refusal(book_of([full, full])) == "x: another agreement has the same name"
 }
 
+test "of several mistakes, the JSON's is reported first, then a shared name, then an agreement's" {
+  rising = step("threshold", schedule("0"), schedule("5", `{"D": 0, "C": 1, "CC": 0}`))
+  var drafts: List<Draft> = [
+    Draft { ..full, b: full.a, steps: [rising] },
+    Draft { ..full, steps: [] },
+    Draft { ..full, name: "z", currency: "" },
+  ]
+
+  // Mending each mistake shows the next.
+  expect refusal(book_of(drafts)) == "[2].currency: can't be blank"
+  drafts[2].currency = "EUR"
+  expect refusal(book_of(drafts)) == "x: another agreement has the same name"
+  drafts[1].name = "y"
+  expect refusal(book_of(drafts)) == "x: it needs a collateral step"
+  drafts[0].steps.push(collateral_step)
+  expect refusal(book_of(drafts)) == "x: both parties have the same name"
+  drafts[0].b = full.b
+  expect refusal(book_of(drafts)) == "x: a threshold can't rise as the rating falls"
+  drafts[0].steps[0] = threshold_step
+  expect refusal(book_of(drafts)) == "y: it needs a collateral step"
+}
+
 test "a term that's out of range, inexact or misspelled is refused, and the message says where" {
   (good, bad, place) = each(
     (`-9.99`, `-9.999`, "[0].exposure"),

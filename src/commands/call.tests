@@ -1,6 +1,6 @@
 // The transfers that `call` prints.
 import server/scenarios { CommandResult, run_command }
-import ../draft { Draft, cash_or_gilts, holding, party, schedule, step }
+import ../draft { Draft, cash_or_gilts, holding, party, rounded, rounding_step, schedule, step }
 import ../main { with_book }
 import ./scene { elm_with_threshold_first, fixed_thresholds, usual_steps, write_book }
 
@@ -161,6 +161,62 @@ test "what's awaited can bring on a return, but only of what's held" with scenar
       fir: Alder returns GBP 500,000.00 to Fir
       gum: Alder returns GBP 97.00 to Gum
       hazel: no transfer
+
+      """,
+  )
+}
+
+test "a return that's cut may be below the minimum, but an unrounded one may not" with scenarios {
+  with_cash = party("Alder", holds: [holding("cash", "400000")], awaiting: "600000")
+  with_gilt = party("Alder", holds: [holding("gilt", "50")], awaiting: "600000")
+  with_nothing = party("Alder", awaiting: "600000")
+  last_balance = party("Alder", holds: [holding("cash", "99999.99")])
+  steps = usual_steps
+  check_calls(
+    [
+      Draft { name: "elm", exposure: "100000", a: with_cash, b: party("Elm"), steps },
+      Draft { name: "fir", exposure: "0", a: with_gilt, b: party("Fir"), steps },
+      Draft { name: "gum", exposure: "0", a: with_nothing, b: party("Gum"), steps },
+      Draft { name: "hazel", exposure: "0", a: last_balance, b: party("Hazel"), steps },
+    ],
+    """
+      elm: Alder returns GBP 400,000.00 to Elm
+      fir: Alder returns GBP 48.50 to Fir
+      gum: no transfer
+      hazel: no transfer
+
+      """,
+  )
+}
+
+test "a half rounds up, and rounding may end at nothing or below the minimum" with scenarios {
+  nearest: List<Text> = [
+    cash_or_gilts,
+    step("minimum", "0", "0"),
+    rounding_step(rounded("nearest", "10000"), rounded("nearest", "10000")),
+  ]
+
+  down: List<Text> = [
+    cash_or_gilts,
+    step("minimum", "0", "250000"),
+    rounding_step(rounded("down", "100000"), rounded("down", "100000")),
+  ]
+
+  with_cash = party("Alder", holds: [holding("cash", "15000")])
+  check_calls(
+    [
+      Draft { name: "elm", exposure: "25000", b: party("Elm"), steps: nearest },
+      Draft { name: "fir", exposure: "24999.99", b: party("Fir"), steps: nearest },
+      Draft { name: "gum", exposure: "4999.99", b: party("Gum"), steps: nearest },
+      Draft { name: "hazel", exposure: "250000", b: party("Hazel"), steps: down },
+      Draft { name: "ivy", exposure: "0", a: with_cash, b: party("Ivy"), steps: nearest },
+    ],
+    """
+      elm: Elm delivers GBP 30,000.00 to Alder
+      fir: Fir delivers GBP 20,000.00 to Alder
+      gum: no transfer
+      hazel: Hazel delivers GBP 200,000.00 to Alder
+      ivy: Alder returns GBP 15,000.00 to Ivy
 
       """,
   )

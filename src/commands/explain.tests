@@ -1,6 +1,6 @@
 // The working that `explain` prints.
 import server/scenarios { CommandResult, run_command }
-import ../draft { Draft, holding, party }
+import ../draft { Draft, cash_or_gilts, holding, party, rounded, rounding_step, schedule, step }
 import ../main { with_book }
 import ../model
 import ./scene { elm_with_threshold_first, usual_steps, write_book, write_changed_book }
@@ -106,6 +106,58 @@ test "after a threshold, only one working has a line for the independent amount"
             Unrounded amount                              1,000,000.00
             Minimum, which is met                                 0.00
             Result                                deliver 1,000,000.00
+
+
+        """,
+    }
+  })
+}
+
+test "explain shows an independent amount ahead of a threshold, and a cut return" with scenarios {
+  with_book(() => {
+    rated = schedule("0", `{"A-": 5000000, "BBB-": 1150000}`)
+    write_book([
+      Draft {
+        name: "elm",
+        exposure: "1000000",
+        a: party("Alder", holds: [holding("gilt", "200000")]),
+        b: party("Elm", rating: `"BBB"`),
+        steps: [
+          step("independent_amount", "0", "200000"),
+          step("threshold", schedule(`"unlimited"`), rated),
+          cash_or_gilts,
+          step("minimum", "100000", "100000"),
+          rounding_step(rounded("up", "10000"), rounded("up", "100000")),
+        ],
+      },
+    ])
+
+    expect run_command("explain book.json") == CommandResult {
+      stdout: """
+        elm: Alder returns GBP 194,000.00 to Elm
+
+          Collateral for Alder
+            Rating of Elm                                         BBB
+            Holds gilt worth 200,000.00, less 3%           194,000.00
+            Exposure                                     1,000,000.00
+            Plus the net independent amount                200,000.00
+            Less the threshold, stopping at zero         1,150,000.00
+            Collateral required                             50,000.00
+            Less the value held                            194,000.00
+            Unrounded amount                              -144,000.00
+            Minimum, which is met                          100,000.00
+            Rounded up to a multiple of 100,000.00         200,000.00
+            Limited to the value held                      194,000.00
+            Result                                  return 194,000.00
+
+          Collateral for Elm
+            Exposure                              -1,000,000.00
+            Plus the net independent amount         -200,000.00
+            Less the threshold, stopping at zero      unlimited
+            Collateral required                            0.00
+            Less the value held                            0.00
+            Unrounded amount                               0.00
+            Result                                      nothing
 
 
         """,

@@ -2,14 +2,69 @@
 import server/scenarios { CommandResult, run_command }
 import ../audit
 import ../book
-import ../draft { Draft, book_of, holding, party, rounded, rounding_step, step }
+import ../draft { Draft, book_of, cash_or_gilts, holding, party, rounded, rounding_step, step }
 import ../main { with_book }
-import ./scene { elm, elm_with_threshold_first, write_book }
+import ./scene { elm, elm_with_threshold_first, fixed_thresholds, write_book }
 
 test "probe exits with 0 if nothing is disputed" with scenarios {
   with_book(() => {
     expect run_command("probe book.json --agreement damson")
       == CommandResult { stdout: "damson (GBP): no dispute in 32 probes\n\n" }
+  })
+}
+
+test "probe finds no dispute where the minimums are equal and nothing is rounded" with scenarios {
+  with_book(() => {
+    a = party("Alder", holds: [holding("gilt", "300000")])
+    steps: List<Text> = [cash_or_gilts, step("minimum", "100000", "100000")]
+    write_book([Draft { name: "elm", exposure: "500000", a, b: party("Elm"), steps }])
+    expect run_command("probe book.json")
+      == CommandResult { stdout: "elm (GBP): no dispute in 32 probes\n\n" }
+  })
+}
+
+test "probe finds just the exposures that round up to the minimum" with scenarios {
+  with_book(() => {
+    steps: List<Text> = [
+      fixed_thresholds(`"unlimited"`, "1000000"),
+      cash_or_gilts,
+      step("minimum", "250000", "250000"),
+      rounding_step(rounded("up", "10000"), rounded("up", "10000")),
+    ]
+
+    write_book([Draft { name: "elm", exposure: "1241000", b: party("Elm"), steps }])
+    expect run_command("probe book.json") == CommandResult {
+      exit_code: 1,
+      stdout: """
+        elm (GBP): disputes in 5 of 30 probes
+
+          Collateral for Alder, threshold 1,000,000.00
+            Exposure                      Agreement  Old function        Why
+            1,240,000.01 to 1,249,999.99  nothing    deliver 250,000.00  rounded before the minimum
+
+          Today's call, disputed by 250,000.00: rounded before the minimum
+          Collateral for Alder, threshold 1,000,000.00
+            The agreement
+              Exposure                              1,241,000.00
+              Less the threshold, stopping at zero  1,000,000.00
+              Collateral required                     241,000.00
+              Less the value held                           0.00
+              Unrounded amount                        241,000.00
+              Minimum, which isn't met                250,000.00
+              Result                                     nothing
+            The old function
+              Exposure                                     1,241,000.00
+              Less the threshold, stopping at zero         1,000,000.00
+              Collateral required                            241,000.00
+              Less the value held                                  0.00
+              Unrounded amount                               241,000.00
+              Rounded up to a multiple of 10,000.00          250,000.00
+              Minimum, which is met                          250,000.00
+              Result                                 deliver 250,000.00
+
+
+        """,
+    }
   })
 }
 

@@ -1,6 +1,8 @@
 // The books and stocks that are refused. book.tests has more of a book's mistakes.
 import server/scenarios { CommandResult, run_command, write_file }
-import ../draft { Draft, cash_or_gilts, holding, party, schedule, step, stock_entry }
+import ../draft {
+  Draft, cash_or_gilts, holding, party, rounded, rounding_step, schedule, step, stock_entry,
+}
 import ../main { with_book }
 import ./scene { elm, refused, write_book, write_changed_book, write_stock }
 
@@ -97,6 +99,20 @@ test "a book is refused if what's awaited takes the holdings over their limit" w
   )
 }
 
+test "steps that are out of order are blamed before the parties or a threshold" with scenarios {
+  steps: List<Text> = [
+    step("threshold", schedule("0"), schedule("5000000", `{"BB+": 0}`)),
+    cash_or_gilts,
+    rounding_step(rounded("up", "10000"), rounded("down", "10000")),
+    step("minimum", "0", "0"),
+  ]
+
+  check_refused_whole(
+    Draft { name: "elm", exposure: "5", b: party("Alder"), steps },
+    "elm: the minimum step has to come before the rounding step",
+  )
+}
+
 // The exposure is given on the command line, and then in the book.
 fn check_refused_with_range(exposure: Str) {
   with_book(() => {
@@ -116,6 +132,17 @@ test "an exposure that's just over the limit is refused with the range" with sce
 
 test "an exposure that's too long to be read as money is refused with the range" with scenarios {
   check_refused_with_range("{each("", "-")}{"9".repeat(each(16..=40))}")
+}
+
+test "an exposure that's too long to be read is told its range and its places" with scenarios {
+  with_book(() => {
+    exposure = "1000000000000000000000000000000"
+    rule = "must be -1000000000000000 to 1000000000000000, with at most 2 decimal places"
+    expect run_command("call book.json --agreement birch --exposure {exposure}")
+      == refused("--exposure {rule} (see --help)")
+    write_book([Draft { name: "elm", exposure, b: party("Elm") }])
+    expect run_command("call book.json") == refused("book.json: \"[0].exposure\": {rule}")
+  })
 }
 
 test "an exposure at the limit is accepted" with scenarios {

@@ -197,6 +197,38 @@ test "what's awaited takes nothing from the stock" with scenarios {
   })
 }
 
+test "an entry that one agreement skips goes to the next, whole if its lot is larger"
+    with scenarios {
+  with_book(() => {
+    cash_only = may_give(`{"gilt": 100, "cash": 0}`, `{}`)
+    gilts_only = may_give(`{"gilt": 3}`, `{}`)
+    either = may_give(`{"cash": 0, "gilt": 3}`, `{}`)
+    write_book([
+      Draft { name: "elm", exposure: "-1000", b: party("Elm"), steps: cash_only },
+      Draft { name: "fir", exposure: "-970", b: party("Fir"), steps: gilts_only },
+      Draft { name: "gum", exposure: "-5", b: party("Gum"), steps: either },
+    ])
+
+    write_stock([
+      stock_entry("Alder", "gilt", "GBP", "1000", lot: "5000"),
+      stock_entry("Alder", "cash", "GBP", "1000"),
+    ])
+
+    expect run_command("settle book.json --stock stock.json") == CommandResult {
+      exit_code: 1,
+      stdout: """
+        elm: Alder delivers GBP 1,000.00 to Elm
+          cash worth 1,000.00, counting for 1,000.00
+        fir: Alder delivers GBP 970.00 to Fir
+          gilt worth 1,000.00, counting for 970.00
+        gum: Alder delivers GBP 5.00 to Gum
+          short by 5.00
+
+        """,
+    }
+  })
+}
+
 // Alder Bank delivers under four agreements, and has too little for them all.
 fn write_scarce_stock() {
   write_book([
