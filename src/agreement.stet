@@ -34,12 +34,12 @@ pub data Agreement {
   return_rounding: Rounding = money.no_rounding,
 } where not print_alike(a.name, b.name)
 
-pub table Kind | verb: Str {
-  deliver      | "delivers"
-  give_back    | "returns"
+pub table TransferKind | verb: Str {
+  deliver              | "delivers"
+  give_back            | "returns"
 }
 
-pub data Transfer { kind: Kind, from: Side, amount: Money }
+pub data Transfer { kind: TransferKind, from: Side, amount: Money }
 
 pub fn Agreement.party(self, side: Side) -> read Party {
   match side {

@@ -8,16 +8,17 @@ import ./money { Amount, Exposure, Rounding }
 import ./names { Name, print_alike }
 import ./ratings { Band, Rating, Schedule }
 
-data Entry is Json {
+// An agreement as it's written in a book's JSON.
+data WrittenAgreement is Json {
   name: Name,
   currency: Name,
   exposure: Exposure,
-  a: PartyEntry,
-  b: PartyEntry,
+  a: WrittenParty,
+  b: WrittenParty,
   steps: List<Step>,
 }
 
-data PartyEntry { name: Name, rating: Rating?, holds: Holdings = [], awaiting: Amount = 0 }
+data WrittenParty { name: Name, rating: Rating?, holds: Holdings = [], awaiting: Amount = 0 }
   where collateral.is_within_limit(holds, awaiting),
     "holds and awaiting must add up to at most 1000000000000000.00"
 
@@ -31,8 +32,8 @@ type Step =
 Step is Json { tag = :member("step") }
 
 data Amounts { a: Amount, b: Amount }
-data Thresholds { a: ScheduleEntry, b: ScheduleEntry }
-data ScheduleEntry { base: Threshold, by_rating: Map<Rating, Threshold> = Map() }
+data Thresholds { a: WrittenSchedule, b: WrittenSchedule }
+data WrittenSchedule { base: Threshold, by_rating: Map<Rating, Threshold> = Map() }
 data Eligibility { a: Discounts, b: Discounts }
 data Roundings { deliveries: Rounding, returns: Rounding }
 
@@ -71,7 +72,7 @@ pub fn parse(source: [u8]) -> List<Agreement> {
     }
   }
 
-  entries = json.decode_strict<List<Entry>>(source) catch e {
+  book = json.decode_strict<List<WrittenAgreement>>(source) catch e {
     if e.path.cut('.').1 == "exposure" and "{e.reason}" == "is out of range" {
       fail Invalid { place: e.path, reason: money.exposure_misfit }
     }
@@ -80,24 +81,24 @@ pub fn parse(source: [u8]) -> List<Agreement> {
   }
 
   var printed_names = Set<Text>()
-  for at, entry in entries {
-    invariant every done in entries[..at] {
+  for at, written in book {
+    invariant every done in book[..at] {
       printed_names.has(printf.replace_control_chars(done.name))
     }
 
     invariant every later in 0..at {
-      every earlier in 0..later { not print_alike(entries[earlier].name, entries[later].name) }
+      every earlier in 0..later { not print_alike(book[earlier].name, book[later].name) }
     }
 
-    printed = printf.replace_control_chars(entry.name)
-    if printed_names.has(printed) { fail entry.invalid("another agreement has the same name") }
+    printed = printf.replace_control_chars(written.name)
+    if printed_names.has(printed) { fail written.invalid("another agreement has the same name") }
     printed_names.add(printed)
   }
 
-  entries.map(entry => entry.agreement())
+  book.map(written => written.agreement())
 }
 
-fn Entry.invalid(self, reason: LogLine) -> Invalid { Invalid { place: @name, reason } }
+fn WrittenAgreement.invalid(self, reason: LogLine) -> Invalid { Invalid { place: @name, reason } }
 
 // The order that steps may be declared in, stated apart from the table of stages.
 spec fn may_precede(earlier: Step, later: Step) -> Bool {
@@ -116,7 +117,7 @@ spec fn are_in_order(steps: [Step]) -> Bool {
   }
 }
 
-fn Entry.check_steps(self) {
+fn WrittenAgreement.check_steps(self) {
   kinds = @steps.map(step => step.kind())
   for at, kind in kinds {
     if kinds[..at].has(kind) { fail @invalid("the {kind} step is declared twice") }
@@ -128,13 +129,13 @@ fn Entry.check_steps(self) {
   if not kinds.has(:collateral) { fail @invalid("it needs a collateral step") }
 }
 
-spec fn ScheduleEntry.is_read_as(self, schedule: Schedule) -> Bool {
+spec fn WrittenSchedule.is_read_as(self, schedule: Schedule) -> Bool {
   schedule.base == @base
     and schedule.bands.all(band => @by_rating.get(band.floor) == band.threshold)
     and every floor, threshold in @by_rating { schedule.bands.has(Band { floor, threshold }) }
 }
 
-spec fn PartyEntry.is_read_as(self, party: Party) -> Bool {
+spec fn WrittenParty.is_read_as(self, party: Party) -> Bool {
   party.name == @name
     and party.rating == @rating
     and party.holds == @holds
@@ -157,7 +158,7 @@ spec fn has_terms_of(agreement: Agreement, step: Step) -> Bool {
 }
 
 // A step that isn't declared has no effect.
-fn Entry.agreement(self) -> Agreement {
+fn WrittenAgreement.agreement(self) -> Agreement {
   claim succeeds
     == (are_in_order(@steps)
       and @steps.any(step => step is :collateral(_))
@@ -238,11 +239,11 @@ fn Entry.agreement(self) -> Agreement {
   agreement
 }
 
-fn PartyEntry.party(self) -> Party {
+fn WrittenParty.party(self) -> Party {
   Party { name: @name, rating: @rating, holds: @holds, awaiting: @awaiting }
 }
 
-fn ScheduleEntry.schedule(self) -> Schedule {
+fn WrittenSchedule.schedule(self) -> Schedule {
   claim @is_read_as(result)
 
   Schedule { base: @base, bands: @by_rating.map((floor, threshold) => Band { floor, threshold }) }

@@ -1,7 +1,7 @@
 // Puts each agreement's transfers into words.
 import printf
 import unicode
-import ./agreement { Agreement, Kind, Side, Transfer }
+import ./agreement { Agreement, TransferKind, Side, Transfer }
 import ./pieces { Pick }
 import ./settlement { Settlement }
 import ./working { Line, figure }
@@ -34,7 +34,7 @@ pub fn calls(agreement: Agreement) -> Text {
   out
 }
 
-fn add_pick(edit out: Text, kind: Kind, pick: Pick) {
+fn add_pick(edit out: Text, kind: TransferKind, pick: Pick) {
   for piece in pick.pieces {
     add_line(
       edit out,

@@ -7,16 +7,17 @@ import ./money { Amount, Money, Multiple, cent }
 import ./names { Name }
 import ./pieces { Pick, Piece }
 
+// One line of the stock, with what's left of it.
 pub data Entry { party: Text, currency: Text, left: Holding }
 
-data Kind { party: Text, currency: Text, asset: Text }
+data PileKey { party: Text, currency: Text, asset: Text }
 
-fn Entry.kind(self) -> Kind {
-  Kind { party: @party, currency: @currency, asset: @left.asset }
+fn Entry.pile_key(self) -> PileKey {
+  PileKey { party: @party, currency: @currency, asset: @left.asset }
 }
 
-// The entries of one kind. With these, a delivery needn't look through all that earlier ones have
-// used up, or all that it can't use, which would be slow for a large book.
+// The entries that share a key. With these, a delivery needn't look through all that earlier ones
+// have used up, or all that it can't use, which would be slow for a large book.
 data Pile {
   sources: List<Size> = [],  // These are positions in the stock, in order.
 
@@ -24,15 +25,15 @@ data Pile {
   known_below: Map<Amount, Size> = Map(),
 }
 
-pub type Stock { pub readonly entries: List<Entry>, parties: Set<Text>, piles: Map<Kind, Pile> }
+pub type Stock { pub readonly entries: List<Entry>, parties: Set<Text>, piles: Map<PileKey, Pile> }
   claim every entry in @entries { @parties.has(entry.party) }
   claim every source in 0..@entries.size {
-    @piles.get(@entries[source].kind()) is some(pile) and pile.sources.has(source)
+    @piles.get(@entries[source].pile_key()) is some(pile) and pile.sources.has(source)
   }
-  claim every kind, pile in @piles { pile.is_sound(kind, @entries) }
+  claim every key, pile in @piles { pile.is_sound(key, @entries) }
 
-spec fn Pile.is_sound(self, kind: Kind, entries: [Entry]) -> Bool {
-  (every source in @sources { source < entries.size and entries[source].kind() == kind })
+spec fn Pile.is_sound(self, key: PileKey, entries: [Entry]) -> Bool {
+  (every source in @sources { source < entries.size and entries[source].pile_key() == key })
     and every least, passed in @known_below {
       passed <= @sources.size
         and every at in 0..passed { entries[@sources[at]].left.market_value < least }
@@ -42,9 +43,9 @@ spec fn Pile.is_sound(self, kind: Kind, entries: [Entry]) -> Bool {
 pub fn Stock.new(take entries: List<Entry>) -> Stock {
   claim result.entries == old entries
 
-  var piles = Map<Kind, Pile>()
+  var piles = Map<PileKey, Pile>()
   for source, entry in entries {
-    piles.get_or_insert(entry.kind(), Pile {}).sources.push(source)
+    piles.get_or_insert(entry.pile_key(), Pile {}).sources.push(source)
   }
 
   parties = Set.of(entries.map(entry => entry.party))
@@ -52,7 +53,7 @@ pub fn Stock.new(take entries: List<Entry>) -> Stock {
 }
 
 // An entry as it's written in a stock's JSON.
-data Written is Json {
+data WrittenEntry is Json {
   party: Name,
   asset: Name,
   currency: Name,
@@ -62,7 +63,7 @@ data Written is Json {
 
 // The agreements are those of the whole book.
 pub fn parse(source: [u8], agreements: [Agreement]) -> Stock {
-  list = json.decode_strict<List<Written>>(source) catch e {
+  list = json.decode_strict<List<WrittenEntry>>(source) catch e {
     fail Invalid { place: e.path, reason: e.reason }
   }
 
@@ -90,18 +91,18 @@ pub fn Stock.lists(self, party: Str) -> Bool {
   @parties.has(party)
 }
 
-// Returns the position of the first entry of this kind that still counts for anything.
-fn Stock.first_usable(edit self, kind: Kind, discount: Percent) -> Size? {
+// Returns the position of the first entry of this pile that still counts for anything.
+fn Stock.first_usable(edit self, key: PileKey, discount: Percent) -> Size? {
   claim @entries == old @entries
   claim match result {
-    some(source) => source < @entries.size and @entries[source].kind() == kind
+    some(source) => source < @entries.size and @entries[source].pile_key() == key
     none => every entry in @entries {
-      entry.kind() != kind or counted(entry.left.market_value.units, discount) == 0
+      entry.pile_key() != key or counted(entry.left.market_value.units, discount) == 0
     }
   }
 
   least = try least_to_cover(cent, discount)
-  edit pile = @piles.get(kind) else return none
+  edit pile = @piles.get(key) else return none
   edit passed = pile.known_below.get_or_insert(least, 0)
   while passed < pile.sources.size and @entries[pile.sources[passed]].left.market_value < least {
     passed += 1
@@ -122,7 +123,7 @@ pub spec fn Entry.is_usable(self, party: Str, currency: Str, discounts: Discount
 
 // Returns true if nothing but the entry's market value has changed, and that by so many cents.
 pub spec fn Entry.is_less_by(self, before: Entry, cents: Int) -> Bool {
-  @kind() == before.kind()
+  @pile_key() == before.pile_key()
     and @left.lot == before.left.lot
     and @left.market_value.units + cents == before.left.market_value.units
 }
@@ -168,7 +169,7 @@ pub fn Stock.draw(
       }
     }
 
-    if @first_usable(Kind { party, currency, asset }, discount) is some(source) {
+    if @first_usable(PileKey { party, currency, asset }, discount) is some(source) {
       next.push(source, is_earlier)
     }
   }
@@ -189,15 +190,15 @@ pub fn Stock.draw(
     }
 
     source = next.pop(is_earlier) else break
-    kind = @entries[source].kind()
-    discount = discounts.get(kind.asset) else panic("only eligible assets are queued")
+    key = @entries[source].pile_key()
+    discount = discounts.get(key.asset) else panic("only eligible assets are queued")
     market_value = pieces.smallest_covering(@entries[source].left, discount, pick.remainder)
     value = discounted(market_value, discount)
 
     @entries[source].left.market_value -= market_value
-    pick.pieces.push(Piece { source, asset: kind.asset, market_value, value })
+    pick.pieces.push(Piece { source, asset: key.asset, market_value, value })
     pick.remainder -= value
-    if @first_usable(kind, discount) is some(later) { next.push(later, is_earlier) }
+    if @first_usable(key, discount) is some(later) { next.push(later, is_earlier) }
   }
 
   pick
