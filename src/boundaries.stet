@@ -58,9 +58,9 @@ fn boundaries_with(terms: Terms, present: [Fault]) -> List<Exposure> {
   [
     // The threshold is passed, and the unrounded amount passes each minimum and zero.
     lowest_exposure(at => understood.required(at) > least_required),
-    lowest_exposure(at => understood.shortfall(at) > -understood.returns.minimum),
-    lowest_exposure(at => understood.shortfall(at) > 0),
-    lowest_exposure(at => understood.shortfall(at) >= understood.deliveries.minimum),
+    lowest_exposure(at => understood.unrounded(at) > -understood.returns.minimum),
+    lowest_exposure(at => understood.unrounded(at) > 0),
+    lowest_exposure(at => understood.unrounded(at) >= understood.deliveries.minimum),
 
     // The answer first changes, stops exceeding what's held, stops being a return, and becomes a
     // delivery. Rounding can put these some way from the boundaries above.

@@ -22,7 +22,7 @@ test "each boundary is probed, and so is a cent to either side" {
 
 // Says which side of each boundary a calculation is on.
 fn sides(terms: Terms, exposure: Exposure, answer: Money) -> List<Bool> {
-  unrounded = terms.shortfall(exposure)
+  unrounded = terms.unrounded(exposure)
   [
     terms.required(exposure) == terms.required(-max_amount),
     -unrounded >= terms.returns.minimum,

@@ -18,7 +18,7 @@ pub fn legacy_inputs(terms: Terms) -> legacy.Inputs {
   legacy.Inputs {
     threshold: if terms.threshold is :limited(limit) { limit } else { none },
     independent_amount: terms.independent_amount,
-    held: terms.cover(),
+    held_and_awaited: terms.held_and_awaited(),
     minimum: terms.deliveries.minimum,
     rounding: terms.deliveries.rounding,
   }
@@ -38,12 +38,12 @@ pub fn replay(terms: Terms, exposure: Exposure, faults: [Fault]) -> Balance {
   claim if faults.is_empty() { result == terms.movement(exposure) }
 
   understood = misread(terms, faults)
-  shortfall = understood.shortfall(exposure)
-  transfer = if shortfall > 0 { understood.deliveries } else { understood.returns }
-  rounded = transfer.rounding.apply(shortfall.abs())
-  tested: Money = if faults.has(:rounds_first) { rounded } else { shortfall.abs() }
+  unrounded = understood.unrounded(exposure)
+  transfer = if unrounded > 0 { understood.deliveries } else { understood.returns }
+  rounded = transfer.rounding.apply(unrounded.abs())
+  tested: Money = if faults.has(:rounds_first) { rounded } else { unrounded.abs() }
   if tested < transfer.minimum { return 0 }
-  if shortfall > 0 { return rounded }
+  if unrounded > 0 { return rounded }
   if faults.has(:returns_too_much) { -rounded } else { -min(rounded, terms.held) }
 }
 

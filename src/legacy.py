@@ -28,7 +28,7 @@ def ask(inputs: Inputs, exposures: list[Decimal]) -> list:
             exposure,
             threshold,
             inputs.independent_amount,
-            inputs.held,
+            inputs.held_and_awaited,
             inputs.minimum,
             inputs.rounding.multiple,
             inputs.rounding.direction.name,

@@ -7,7 +7,7 @@ import ./money { Amount, Balance, Exposure, Rounding }
 pub data Inputs {
   threshold: Amount?,  // This is none if the threshold is unlimited.
   independent_amount: Exposure,
-  held: Amount,
+  held_and_awaited: Amount,  // The old function takes all of this to be held.
   minimum: Amount,
   rounding: Rounding,
 }

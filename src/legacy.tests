@@ -3,7 +3,7 @@
 const sample = Inputs {
   threshold: 1000,
   independent_amount: 0,
-  held: 450,
+  held_and_awaited: 450,
   minimum: 250,
   rounding: Rounding { direction: :up, multiple: 100 },
 }
@@ -19,7 +19,7 @@ test "a return is rounded as a delivery is, even beyond what's held" {
 }
 
 test "an unlimited threshold is never passed" {
-  expect ask(Inputs { ..sample, threshold: none, held: 0 }, [money.max_amount]) == [0]
+  expect ask(Inputs { ..sample, threshold: none, held_and_awaited: 0 }, [money.max_amount]) == [0]
 }
 
 test "the largest figures keep their cents" {

@@ -34,14 +34,14 @@ pub data Terms {
   order: Order,
   threshold: Threshold,          // This is the giver's.
   independent_amount: Exposure,  // This is the giver's, less the holder's.
-  held: Amount,                  // This is after discounts.
+  held: Amount,                  // This is after discounts, and has nothing that's awaited.
   awaited: Amount = 0,           // The holder has called for this, and not yet received it.
   deliveries: TransferTerms,
   returns: TransferTerms,
 } where held + awaited <= max_amount, order is :independent_amount_first or independent_amount >= 0
 
 // Returns what counts toward the collateral required. Only the part that's held can be returned.
-pub fn Terms.cover(self) -> Amount { @held + @awaited }
+pub fn Terms.held_and_awaited(self) -> Amount { @held + @awaited }
 
 pub fn Threshold.exceeds(self, other: Threshold) -> Bool {
   :limited(other_limit) = other else return false
@@ -83,12 +83,15 @@ pub fn Terms.required(self, exposure: Exposure) -> Money {
   }
 }
 
-// Returns the unrounded amount. It's negative if the holder has too much.
-pub fn Terms.shortfall(self, exposure: Exposure) -> Money { @required(exposure) - @cover() }
+// Returns the amount that's tested against a minimum, and then rounded. It's negative if the holder
+// has too much.
+pub fn Terms.unrounded(self, exposure: Exposure) -> Money {
+  @required(exposure) - @held_and_awaited()
+}
 
 // Returns what the giver delivers, or what the holder returns if it's negative.
 pub fn Terms.movement(self, exposure: Exposure) -> Balance {
-  spec owed = @shortfall(exposure)
+  spec owed = @unrounded(exposure)
 
   // Nothing moves while the unrounded amount is below the minimum.
   claim if result > 0 { owed > 0 and owed >= @deliveries.minimum }
@@ -114,9 +117,9 @@ pub fn Terms.movement(self, exposure: Exposure) -> Balance {
     @held + @awaited + result >= @required(exposure)
   }
 
-  shortfall = @shortfall(exposure)
-  if shortfall >= @deliveries.minimum { return @deliveries.rounding.apply(shortfall) }
-  if -shortfall >= @returns.minimum { return -min(@returns.rounding.apply(-shortfall), @held) }
+  unrounded = @unrounded(exposure)
+  if unrounded >= @deliveries.minimum { return @deliveries.rounding.apply(unrounded) }
+  if -unrounded >= @returns.minimum { return -min(@returns.rounding.apply(-unrounded), @held) }
   0
 }
 

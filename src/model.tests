@@ -229,15 +229,15 @@ fn Rule.rows(self, cents: Int) -> List<Text> {
 
 pub fn Leg.agreed_rows(self) -> List<Text> {
   var lines = @unrounded_rows(@deal.is_threshold_first)
-  short = @owed(@deal.is_threshold_first) - @held_and_awaited()
-  if short > 0 {
-    lines.push(minimum_row(@giver.minimum, short))
-    if short >= @giver.minimum { lines += @deal.deliveries.rows(short) }
-  } else if short < 0 {
-    lines.push(minimum_row(@holder.minimum, -short))
-    if -short >= @holder.minimum {
-      lines += @deal.returns.rows(-short)
-      if @deal.returns.round(-short) > @held() {
+  unrounded = @owed(@deal.is_threshold_first) - @held_and_awaited()
+  if unrounded > 0 {
+    lines.push(minimum_row(@giver.minimum, unrounded))
+    if unrounded >= @giver.minimum { lines += @deal.deliveries.rows(unrounded) }
+  } else if unrounded < 0 {
+    lines.push(minimum_row(@holder.minimum, -unrounded))
+    if -unrounded >= @holder.minimum {
+      lines += @deal.returns.rows(-unrounded)
+      if @deal.returns.round(-unrounded) > @held() {
         lines.push("Limited to the value held | {dollars(@held())}")
       }
     }
@@ -260,12 +260,12 @@ const fault_titles: List<Text> = [
 fn has_fault(faults: Int, position: Int) -> Bool { ((faults >> position) & 1) == 1 }
 
 fn Leg.answer_with(self, faults: Int) -> Int {
-  short = @owed(@deal.is_threshold_first and not has_fault(faults, 1)) - @held_and_awaited()
-  minimum = if short > 0 or has_fault(faults, 2) { @giver.minimum } else { @holder.minimum }
-  rule = if short > 0 or has_fault(faults, 3) { @deal.deliveries } else { @deal.returns }
-  amount = rule.round(short.abs())
-  if (if has_fault(faults, 0) { amount } else { short.abs() }) < minimum { return 0 }
-  if short > 0 { return amount }
+  unrounded = @owed(@deal.is_threshold_first and not has_fault(faults, 1)) - @held_and_awaited()
+  minimum = if unrounded > 0 or has_fault(faults, 2) { @giver.minimum } else { @holder.minimum }
+  rule = if unrounded > 0 or has_fault(faults, 3) { @deal.deliveries } else { @deal.returns }
+  amount = rule.round(unrounded.abs())
+  if (if has_fault(faults, 0) { amount } else { unrounded.abs() }) < minimum { return 0 }
+  if unrounded > 0 { return amount }
   if amount > @held() and not has_fault(faults, 4) { -@held() } else { -amount }
 }
 

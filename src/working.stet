@@ -44,7 +44,7 @@ pub fn holdings(agreement: Agreement, holder: Side) -> List<Line> {
 }
 
 // Returns the steps from an exposure to the unrounded amount.
-fn unrounded(terms: Terms, exposure: Exposure) -> List<Line> {
+fn unrounded_lines(terms: Terms, exposure: Exposure) -> List<Line> {
   var lines: List<Line> = [
     line("Exposure", exposure),
     Line { label: "Less the threshold, stopping at zero", value: threshold_text(terms.threshold) },
@@ -58,7 +58,7 @@ fn unrounded(terms: Terms, exposure: Exposure) -> List<Line> {
   lines.push(line("Collateral required", terms.required(exposure)))
   lines.push(line("Less the value held", terms.held))
   if terms.awaited > 0 { lines.push(line("Less the value awaited", terms.awaited)) }
-  lines + [line("Unrounded amount", terms.shortfall(exposure))]
+  lines + [line("Unrounded amount", terms.unrounded(exposure))]
 }
 
 fn minimum_line(minimum: Amount, size: Money) -> Line {
@@ -80,14 +80,14 @@ fn result_line(movement: Money) -> Line { Line { label: "Result", value: movemen
 
 // Returns the agreement's own steps.
 pub fn agreed(terms: Terms, exposure: Exposure) -> List<Line> {
-  var lines = unrounded(terms, exposure)
-  shortfall = terms.shortfall(exposure)
-  size = shortfall.abs()
-  transfer = if shortfall > 0 { terms.deliveries } else { terms.returns }
+  var lines = unrounded_lines(terms, exposure)
+  unrounded = terms.unrounded(exposure)
+  size = unrounded.abs()
+  transfer = if unrounded > 0 { terms.deliveries } else { terms.returns }
   if size > 0 { lines.push(minimum_line(transfer.minimum, size)) }
   if size > 0 and size >= transfer.minimum {
     lines += rounding_lines(transfer.rounding, size)
-    if shortfall < 0 and transfer.rounding.apply(size) > terms.held {
+    if unrounded < 0 and transfer.rounding.apply(size) > terms.held {
       lines.push(line("Limited to the value held", terms.held))
     }
   }
@@ -101,9 +101,9 @@ pub fn old_function(terms: Terms, probe: Probe) -> List<Line> {
   if probe.causes is none { return [result_line(probe.old_answer)] }
 
   understood = faults.misread(terms, Fault.all)
-  size = understood.shortfall(probe.exposure).abs()
+  size = understood.unrounded(probe.exposure).abs()
   rounding = understood.deliveries.rounding
-  var lines = unrounded(understood, probe.exposure)
+  var lines = unrounded_lines(understood, probe.exposure)
   if size > 0 {
     lines += rounding_lines(rounding, size)
     lines.push(minimum_line(understood.deliveries.minimum, rounding.apply(size)))
