@@ -60,6 +60,10 @@ pub fn Agreement.exposure_of(self, side: Side) -> Exposure {
 pub fn Agreement.terms(self, holder_side: Side) -> Terms {
   holder = @party(holder_side)
   giver = @party(holder_side.other())
+
+  // With the threshold first, the party with the larger independent amount gives the difference on
+  // its own leg, whatever the exposure. If that also came off the other leg it would count twice,
+  // so there the net amount stops at zero.
   net = giver.independent_amount - holder.independent_amount
   Terms {
     order: @order,

@@ -23,8 +23,8 @@ pub Threshold is FromText {
   }
 }
 
-// With the threshold first, the net independent amount is owed whatever the exposure. It's then
-// never negative, or what's given on one leg would come off the other as well.
+// With the threshold first, the net independent amount is owed whatever the exposure, and is never
+// negative.
 pub type Order = independent_amount_first | threshold_first
 
 // The minimum is that of the party who would make the transfer.

@@ -83,8 +83,15 @@ pub spec fn Schedule.never_rises(self) -> Bool {
 }
 
 // Returns true if some rating gets a larger threshold than a better one does.
+//
+// Each rating gets either a band's threshold or, below every band, the base, which is then what D
+// gets. So to compare each band with the worse bands and with D is to compare every pair of
+// ratings.
 pub fn Schedule.rises(self) -> Bool {
   claim if not result { @never_rises() }
+
+  // Of two bands with one floor, only one is ever used, and the other could show a rise that no
+  // rating gets. A book can't have such a pair, since its floors are the keys of a Map.
   claim if result and @has_distinct_floors() { not @never_rises() }
 
   // This is the base, unless there's a band for D. Then no rating gets the base.
