@@ -72,12 +72,34 @@ pub fn parse(source: [u8]) -> List<Agreement> {
     }
   }
 
-  book = json.decode_strict<List<WrittenAgreement>>(source) catch e {
-    if e.path.cut('.').1 == "exposure" and "{e.reason}" == "is out of range" {
-      fail Invalid { place: e.path, reason: money.exposure_misfit }
-    }
+  // If a book has several mistakes, the order of the checks here and in `agreement` decides which
+  // is reported.
+  book = decode(source)
+  check_names(book)
+  book.map(written => written.agreement())
+}
 
-    fail Invalid { place: e.path, reason: e.reason }
+// Refuses text that isn't a list of agreements, or has a value that its type doesn't allow.
+fn decode(source: [u8]) -> List<WrittenAgreement> {
+  json.decode_strict<List<WrittenAgreement>>(source) catch e {
+    reason = if is_exposure_too_long(e) { money.exposure_misfit } else { e.reason }
+    fail Invalid { place: e.path, reason }
+  }
+}
+
+// An exposure that's over the limit has to be refused with its range. But a number that's too long
+// for Money never reaches Exposure's test, and json only says that it's out of range. No other part
+// of the error tells that from too many decimal places, so this goes by its words.
+fn is_exposure_too_long(mistake: json.Error) -> Bool {
+  mistake.path.cut('.').1 == "exposure" and "{mistake.reason}" == "is out of range"
+}
+
+// Refuses an agreement whose name is printed as an earlier one's is.
+fn check_names(book: [WrittenAgreement]) {
+  claim if succeeds {
+    every later in 0..book.size {
+      every earlier in 0..later { not print_alike(book[earlier].name, book[later].name) }
+    }
   }
 
   var printed_names = Set<Text>()
@@ -94,8 +116,6 @@ pub fn parse(source: [u8]) -> List<Agreement> {
     if printed_names.has(printed) { fail written.invalid("another agreement has the same name") }
     printed_names.add(printed)
   }
-
-  book.map(written => written.agreement())
 }
 
 fn WrittenAgreement.invalid(self, reason: LogLine) -> Invalid { Invalid { place: @name, reason } }
@@ -118,6 +138,8 @@ spec fn are_in_order(steps: [Step]) -> Bool {
 }
 
 fn WrittenAgreement.check_steps(self) {
+  claim succeeds == (are_in_order(@steps) and @steps.any(step => step is :collateral(_)))
+
   kinds = @steps.map(step => step.kind())
   for at, kind in kinds {
     if kinds[..at].has(kind) { fail @invalid("the {kind} step is declared twice") }
@@ -127,6 +149,15 @@ fn WrittenAgreement.check_steps(self) {
   }
 
   if not kinds.has(:collateral) { fail @invalid("it needs a collateral step") }
+}
+
+// This is inline so that the names needn't be compared again as the Agreement is made.
+inline fn WrittenAgreement.check_parties(self) {
+  if print_alike(@a.name, @b.name) { fail @invalid("both parties have the same name") }
+}
+
+fn WrittenAgreement.check_thresholds(self, a: Schedule, b: Schedule) {
+  if a.rises() or b.rises() { fail @invalid("a threshold can't rise as the rating falls") }
 }
 
 spec fn WrittenSchedule.is_read_as(self, schedule: Schedule) -> Bool {
@@ -157,7 +188,7 @@ spec fn has_terms_of(agreement: Agreement, step: Step) -> Bool {
   }
 }
 
-// A step that isn't declared has no effect.
+// Returns the agreement that's written, unless one of the checks refuses it.
 fn WrittenAgreement.agreement(self) -> Agreement {
   claim succeeds
     == (are_in_order(@steps)
@@ -196,7 +227,16 @@ fn WrittenAgreement.agreement(self) -> Agreement {
   }
 
   @check_steps()
-  if print_alike(@a.name, @b.name) { fail @invalid("both parties have the same name") }
+  @check_parties()
+  agreement = @copy_terms()
+  @check_thresholds(agreement.a.threshold, agreement.b.threshold)
+  agreement
+}
+
+// A step that isn't declared has no effect. This is inline so that the proofs above can read it.
+inline fn WrittenAgreement.copy_terms(self) -> Agreement {
+  require not print_alike(@a.name, @b.name)
+  proved require are_in_order(@steps)
 
   var agreement = Agreement {
     name: @name,
@@ -208,7 +248,17 @@ fn WrittenAgreement.agreement(self) -> Agreement {
 
   if @steps is [:threshold(_), :independent_amount(_), ..] { agreement.order = :threshold_first }
 
-  for step in @steps {
+  for at, step in @steps {
+    invariant every done in @steps[..at] {
+      if done is :threshold(thresholds) {
+        agreement.a.threshold == thresholds.a.schedule()
+          and agreement.b.threshold == thresholds.b.schedule()
+      }
+    }
+
+    invariant @steps[..at].any(done => done is :threshold(_))
+      or (agreement.a.threshold == Schedule {} and agreement.b.threshold == Schedule {})
+
     match step {
       :independent_amount(amounts) => {
         agreement.a.independent_amount = amounts.a
@@ -217,9 +267,6 @@ fn WrittenAgreement.agreement(self) -> Agreement {
       :threshold(thresholds) => {
         agreement.a.threshold = thresholds.a.schedule()
         agreement.b.threshold = thresholds.b.schedule()
-        if agreement.a.threshold.rises() or agreement.b.threshold.rises() {
-          fail @invalid("a threshold can't rise as the rating falls")
-        }
       }
       :collateral(eligibility) => {
         agreement.a.may_give = eligibility.a
