@@ -5,7 +5,7 @@ import ./agreement { Agreement }
 import ./audit
 import ./book
 import ./findings
-import ./money { Exposure }
+import ./money { Exposure, Money }
 import ./report
 import ./settlement
 import ./stock { Stock }
@@ -19,8 +19,21 @@ type Command =
 
 data Selection {
   agreement: Text?,     // use only this agreement
-  exposure: Exposure?,  // suppose that its party b owes its party a this much
+  exposure: Supposed?,  // suppose that its party b owes its party a this much
 } where exposure is none or agreement is not none, "--exposure needs --agreement"
+
+// An exposure on the command line. It reads itself, so that a wrong one is refused with its range.
+data Supposed { amount: Exposure }
+
+Supposed is Shown {
+  fn text(self) -> Text { @amount.text() }
+}
+
+Supposed is FromText {
+  misfit = money.exposure_misfit
+
+  fn read(text: Str) -> Supposed? { Supposed { amount: try Exposure.of(try Money.read(text)) } }
+}
 
 data Supply {
   stock: cli.File?,  // deliver from what this file lists as free to give
@@ -63,7 +76,7 @@ fn load_whole(file: cli.File, selection: Selection) -> List<Agreement> {
   name = selection.agreement else return agreements
   edit chosen = agreements.first_where(agreement => agreement.name == name)
     else fail Failure { code: bad_input, message: "{file}: no agreement is named {name}" }
-  chosen.exposure = selection.exposure else chosen.exposure
+  chosen.exposure = selection.exposure?.amount else chosen.exposure
   agreements
 }
 
@@ -137,14 +150,6 @@ fn run(command: Command) -> u8 {
 }
 
 fn main() -> u8 {
-  command = cli.read<Command>("collateral", reject_repeats: true) catch e {
-    // For a number that's too long for Money, cli would only blame its decimal places.
-    if e.reason is :invalid and "{e.name}" == "--exposure" {
-      return cli.report(cli.invalid("collateral", "--exposure {money.exposure_misfit}"))
-    }
-
-    return cli.report(e)
-  }
-
+  command = cli.read<Command>("collateral", reject_repeats: true) catch e { return cli.report(e) }
   run(command) catch failure { io.report(failure.code, "collateral: {failure.message}") }
 }

@@ -13,7 +13,7 @@ pub type Amount = Money where 0 <= it <= max_amount
 pub type Exposure = Money
   where -max_amount <= it <= max_amount, "must be -1000000000000000 to 1000000000000000"
 
-// This is said of a number that doesn't fit in Money, and so never gets as far as that test.
+// This is the whole rule, for where it isn't known which part of it an exposure breaks.
 pub const exposure_misfit: LogLine =
   "must be -1000000000000000 to 1000000000000000, with at most 2 decimal places"
 
