@@ -1,11 +1,10 @@
 // Reads a book, which is a JSON list of agreements that each declare their steps.
 import json { Json }
-import printf
 import ./agreement { Agreement, Party }
 import ./collateral { Discounts, Holdings }
 import ./margin { Threshold }
 import ./money { Amount, Exposure, Rounding }
-import ./names { Name, print_alike }
+import ./names { Name, print_alike, printed }
 import ./ratings { Band, Rating, Schedule }
 
 // An agreement as it's written in a book's JSON.
@@ -104,17 +103,14 @@ fn check_names(book: [WrittenAgreement]) {
 
   var printed_names = Set<Text>()
   for at, written in book {
-    invariant every done in book[..at] {
-      printed_names.has(printf.replace_control_chars(done.name))
-    }
-
+    invariant every done in book[..at] { printed_names.has(printed(done.name)) }
     invariant every later in 0..at {
       every earlier in 0..later { not print_alike(book[earlier].name, book[later].name) }
     }
 
-    printed = printf.replace_control_chars(written.name)
-    if printed_names.has(printed) { fail written.invalid("another agreement has the same name") }
-    printed_names.add(printed)
+    name = printed(written.name)
+    if printed_names.has(name) { fail written.invalid("another agreement has the same name") }
+    printed_names.add(name)
   }
 }
 

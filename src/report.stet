@@ -1,13 +1,12 @@
 // Puts each agreement's transfers into words.
-import printf
 import unicode
 import ./agreement { Agreement, TransferKind, Side, Transfer }
+import ./names { printed }
 import ./pieces { Pick }
 import ./settlement { Settlement }
 import ./working { Line, figure }
 
-// Names come from the book, so they're kept from moving the cursor or starting a line.
-pub fn add_line(edit out: Text, line: Str) { out.add("{printf.replace_control_chars(line)}\n") }
+pub fn add_line(edit out: Text, line: Str) { out.add("{printed(line)}\n") }
 
 pub fn add_table(edit out: Text, indent: Str, rows: [List<Text>], alignments: [unicode.Align]) {
   for row in unicode.format_table(rows, alignments).lines() { out.add("{indent}{row}\n") }
@@ -71,7 +70,7 @@ pub fn settled_calls(agreement: Agreement, settlements: [Settlement]) -> Text {
 // Returns a line, without its line break, for each holding that the calls ignore.
 pub fn warnings(agreement: Agreement) -> List<Text> {
   Side.all.flat_map(holder => agreement.ignored_holdings(holder).map(holding => {
-    printf.replace_control_chars(
+    printed(
       "{agreement.name}: {agreement.party(holder).name} holds {holding.asset} "
         + "worth {agreement.currency} {figure(holding.market_value)}, which is ineligible"
     )

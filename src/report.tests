@@ -47,7 +47,7 @@ test "every line of the printed working matches the model's" {
 }
 
 // Each name as it's written in a book and as it's printed. A blank one mustn't be printed at all.
-const names: List<(Text, Text?)> = [
+const odd_names: List<(Text, Text?)> = [
   ("", none),
   (` \t\u2003\u200b`, none),
   ("Alder", "Alder"),
@@ -68,7 +68,7 @@ const owing = Draft {
 }
 
 test "a call names its agreement, its currency and two different parties, or its book is refused" {
-  (name, currency, a, b) = (each(names), each(names), each(names), each(names))
+  (name, currency, a, b) = (each(odd_names), each(odd_names), each(odd_names), each(odd_names))
   named = Draft { ..owing, name: name.0, currency: currency.0, a: party(a.0), b: party(b.0) }
   text = book_of([named])
   match (name.1, currency.1, a.1, b.1) {
@@ -88,7 +88,7 @@ fn check_refused(source: Str, words: Str) {
 }
 
 test "each agreement's lines have a name of their own, or the book is refused" {
-  (first, second) = (each(names), each(names))
+  (first, second) = (each(odd_names), each(odd_names))
   source = book_of([Draft { ..owing, name: first.0 }, owing, Draft { ..owing, name: second.0 }])
   match (first.1, second.1) {
     (some(one), some(other)) if one != other => expect book.parse(source)
@@ -100,19 +100,19 @@ test "each agreement's lines have a name of their own, or the book is refused" {
 }
 
 test "a warning names its asset, or the book is refused" {
-  (written, printed) = each(names)
+  (written, shown) = each(odd_names)
   holder = party("Alder", holds: [holding(written, "0.01")])
   source = book_of([
     each(Draft { ..owing, a: holder }, Draft { ..owing, exposure: "-1", a: owing.b, b: holder }),
   ])
 
-  asset = printed else return check_refused(source, "blank")
+  asset = shown else return check_refused(source, "blank")
   expect warnings(book.parse(source)[0])
     == ["x: Alder holds {asset} worth USD 0.01, which is ineligible"]
 }
 
 test "a choice names its asset, or the book is refused" {
-  (written, printed) = each(names)
+  (written, shown) = each(odd_names)
   may_give = object([(written, "0")])
   swapped = Draft { ..owing, exposure: "-1", a: owing.b, b: owing.a }
   source = book_of([
@@ -122,7 +122,7 @@ test "a choice names its asset, or the book is refused" {
     ),
   ])
 
-  asset = printed else return check_refused(source, "blank")
+  asset = shown else return check_refused(source, "blank")
   agreements = book.parse(source)
   var free = stock.Stock([])
   expect settled_calls(agreements[0], settlement.settle(agreements, edit free)[0])
