@@ -2,10 +2,11 @@
 // all of it.
 import ./collateral { Discounts, Holding, Percent, counted, discounted, least_to_cover }
 import ./money { Amount, Money, Rounding }
+import ./names { Name }
 
 pub data Piece {
   source: Size,  // This is the position of its holding, or of its entry in the stock.
-  asset: Text,
+  asset: Name,
   market_value: Amount,
   value: Amount,  // This is what it counts for.
 }
@@ -19,7 +20,7 @@ pub spec fn Pick.promised(self, source: Int) -> Int {
 }
 
 // What an asset counts for, in cents. It counts for nothing if it's ineligible.
-spec fn value_of(asset: Str, market_cents: Int, discounts: Discounts) -> Int {
+spec fn value_of(asset: Name, market_cents: Int, discounts: Discounts) -> Int {
   if discounts.get(asset) is some(discount) { counted(market_cents, discount) } else { 0 }
 }
 

@@ -2,11 +2,12 @@
 import ./agreement { Agreement, Side, Transfer }
 import ./collateral { Discounts, counted }
 import ./money { Amount, Money }
+import ./names { Name }
 import ./pieces { Pick }
 import ./stock { Stock }
 
 // Any one choice covers the whole of a delivery.
-pub data Choice { asset: Text, market_value: Amount }
+pub data Choice { asset: Name, market_value: Amount }
 
 pub type Assets = picked(Pick) | choices(List<Choice>)
 

@@ -8,9 +8,9 @@ import ./names { Name }
 import ./pieces { Pick, Piece }
 
 // One line of the stock, with what's left of it.
-pub data Entry { party: Text, currency: Text, left: Holding }
+pub data Entry { party: Name, currency: Name, left: Holding }
 
-data PileKey { party: Text, currency: Text, asset: Text }
+data PileKey { party: Name, currency: Name, asset: Name }
 
 fn Entry.pile_key(self) -> PileKey {
   PileKey { party: @party, currency: @currency, asset: @left.asset }
@@ -25,7 +25,7 @@ data Pile {
   known_below: Map<Amount, Size> = Map(),
 }
 
-pub type Stock { pub readonly entries: List<Entry>, parties: Set<Text>, piles: Map<PileKey, Pile> }
+pub type Stock { pub readonly entries: List<Entry>, parties: Set<Name>, piles: Map<PileKey, Pile> }
   claim every entry in @entries { @parties.has(entry.party) }
   claim every source in 0..@entries.size {
     @piles.get(@entries[source].pile_key()) is some(pile) and pile.sources.has(source)
@@ -85,7 +85,7 @@ pub fn parse(source: [u8], agreements: [Agreement]) -> Stock {
 }
 
 // Returns true if the party has any entry, even one with nothing left.
-pub fn Stock.lists(self, party: Str) -> Bool {
+pub fn Stock.lists(self, party: Name) -> Bool {
   claim result or every entry in @entries { entry.party != party }
 
   @parties.has(party)
@@ -114,7 +114,7 @@ fn Stock.first_usable(edit self, key: PileKey, discount: Percent) -> Size? {
 fn is_earlier(first: Size, second: Size) -> Bool { first < second }
 
 // Returns true if the entry could go toward a delivery by this party on these terms.
-pub spec fn Entry.is_usable(self, party: Str, currency: Str, discounts: Discounts) -> Bool {
+pub spec fn Entry.is_usable(self, party: Name, currency: Name, discounts: Discounts) -> Bool {
   @party == party
     and @currency == currency
     and discounts.get(@left.asset) is some(discount)
@@ -131,8 +131,8 @@ pub spec fn Entry.is_less_by(self, before: Entry, cents: Int) -> Bool {
 // Takes the pieces of a delivery from the party's entries, in the stock's order.
 pub fn Stock.draw(
   edit self,
-  party: Str,
-  currency: Str,
+  party: Name,
+  currency: Name,
   discounts: Discounts,
   amount: Money,
 ) -> Pick {
