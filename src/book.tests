@@ -106,6 +106,12 @@ test "holdings that are over the limit by themselves are blamed alone" {
     == "[0].a.holds: must add up to at most 1000000000000000.00"
 }
 
+test "the messages that spell out the limit on a total give the limit that's in force" {
+  largest = holding("cash", money.max_amount.text())
+  a = each(party("Alder", holds: [largest, bonds]), party("Alder", holds: [largest], awaiting: "1"))
+  expect refusal(book_of([Draft { ..full, a }])).ends_with(" at most {money.max_amount}")
+}
+
 test "the threshold may be declared ahead of the independent amount" {
   source = book_with([threshold_step, independent_step, collateral_step])
   expect parse(source)[0].order == :threshold_first

@@ -14,14 +14,14 @@ pub type Discounts = Map<Name, Percent>
 // A lot is the market value of the smallest unit that can move.
 pub data Holding is Json { asset: Name, market_value: Amount, lot: Multiple = cent }
 
-pub type Holdings = List<Holding>
-  where it.sum(holding => i128(holding.market_value.units)) <= max_amount.units,
-    "must add up to at most 1000000000000000.00"
-
-// What a party awaits counts toward the limit on its holdings.
-pub fn is_within_limit(holdings: Holdings, awaiting: Amount) -> Bool {
+// Returns true if the holdings' market value and what's awaited are together within the limit.
+// It's inline so that the proof that `total_value` can't overflow sees the sum.
+pub inline fn is_within_limit(holdings: [Holding], awaiting: Amount) -> Bool {
   holdings.sum(holding => i128(holding.market_value.units)) + awaiting.units <= max_amount.units
 }
+
+pub type Holdings = List<Holding>
+  where is_within_limit(it, 0), "must add up to at most 1000000000000000.00"
 
 // What a market value counts for, in cents. Claims use this, and not the code below.
 pub spec fn counted(market_cents: Int, discount: Percent) -> Int {

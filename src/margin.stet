@@ -15,7 +15,7 @@ pub Threshold is Shown {
 
 pub Threshold is FromText {
   is_number = true
-  misfit = `must be "unlimited", or an amount from 0 to 1000000000000000.00`
+  misfit = "must be \"unlimited\", or an amount from 0 to {max_amount}"
 
   fn read(text: Str) -> Threshold? {
     if text == "unlimited" { return :unlimited }

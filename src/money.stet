@@ -4,18 +4,22 @@ import json { Json }
 pub type Money = Decimal(2)
 
 // The largest figure that can be given. It keeps every sum in a calculation far from overflow.
-pub const max_amount: Money = 1_000_000_000_000_000
+//
+// A `where` can't put a constant in its message, so those of Holdings and of a book's party spell
+// it out. A test in book.tests holds them to this.
+const limit = 1_000_000_000_000_000
+
+pub const max_amount: Money = limit
 pub const cent: Money = 0.01
 
 pub type Amount = Money where 0 <= it <= max_amount
 
-// What one party is owed by the other. It's negative if that party is the one who owes.
-pub type Exposure = Money
-  where -max_amount <= it <= max_amount, "must be -1000000000000000 to 1000000000000000"
+// What one party is owed by the other. It's negative if that party is the one who owes. With
+// `-max_amount` for its bound, a refusal wouldn't give the range.
+pub type Exposure = Money where -limit <= it <= limit
 
 // This is the whole rule, for where it isn't known which part of it an exposure breaks.
-pub const exposure_misfit: LogLine =
-  "must be -1000000000000000 to 1000000000000000, with at most 2 decimal places"
+pub const exposure_misfit: LogLine = "must be {-limit} to {limit}, with at most 2 decimal places"
 
 // A figure that's worked out from a few of those.
 pub type Balance = Money where -max_amount * 4 <= it <= max_amount * 4
