@@ -2,11 +2,12 @@
 import ./agreement { Agreement }
 import ./audit { Case, Example }
 import ./faults { Fault }
+import ./figures { figure, movement_text, threshold_text }
+import ./layout { add_line, add_table, add_working }
 import ./money { Money, max_amount }
 import ./probe { Dispute }
 import ./ratings { Rating }
-import ./report { add_line, add_table, add_working }
-import ./working { figure, movement_text, threshold_text }
+import ./working
 
 // Describes a run of ratings. Returns none if it has them all.
 fn ratings_text(band: [Rating?]) -> Text? {

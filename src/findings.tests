@@ -2,6 +2,7 @@ import random
 import ./book
 import ./legacy { Legacy }
 import ./model { Band, Deal, Leg }
+import ./report
 
 test "a run of ratings is described by its ends" {
   expect ratings_text([:aa, :aa_minus, :a_plus]) == "rated AA to A+"

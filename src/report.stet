@@ -1,20 +1,11 @@
 // Puts each agreement's transfers into words.
-import unicode
-import ./agreement { Agreement, TransferKind, Side, Transfer }
+import ./agreement { Agreement, Side, Transfer, TransferKind }
+import ./figures { figure }
+import ./layout { add_line, add_working }
 import ./names { printed }
 import ./pieces { Pick }
 import ./settlement { Settlement }
-import ./working { Line, figure }
-
-pub fn add_line(edit out: Text, line: Str) { out.add("{printed(line)}\n") }
-
-pub fn add_table(edit out: Text, indent: Str, rows: [List<Text>], alignments: [unicode.Align]) {
-  for row in unicode.format_table(rows, alignments).lines() { out.add("{indent}{row}\n") }
-}
-
-pub fn add_working(edit out: Text, indent: Str, lines: [Line]) {
-  add_table(edit out, indent, lines.map(line => [line.label, line.value]), [:left, :right])
-}
+import ./working
 
 fn sentence(agreement: Agreement, transfer: Transfer) -> Text {
   from = agreement.party(transfer.from).name

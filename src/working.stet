@@ -1,23 +1,11 @@
 // Sets out a calculation a line at a time, so that a person can check it.
 import ./agreement { Agreement, Party, Side }
 import ./faults { Fault }
-import ./margin { Terms, Threshold }
+import ./figures { figure, movement_text, threshold_text }
+import ./layout { Line }
+import ./margin { Terms }
 import ./money { Amount, Exposure, Money, Rounding }
 import ./probe { Probe }
-
-pub data Line { label: Text, value: Text }
-
-pub fn figure(amount: Money) -> Text { amount.text().with_commas() }
-
-pub fn threshold_text(threshold: Threshold) -> Text {
-  if threshold is :limited(limit) { figure(limit) } else { "unlimited" }
-}
-
-// Puts a delivery, or a return if it's negative, into words.
-pub fn movement_text(movement: Money) -> Text {
-  if movement == 0 { return "nothing" }
-  if movement > 0 { "deliver {figure(movement)}" } else { "return {figure(-movement)}" }
-}
 
 fn line(label: Str, amount: Money) -> Line { Line { label, value: figure(amount) } }
 
