@@ -7,21 +7,27 @@ import ./pieces { Pick }
 import ./settlement { Settlement }
 import ./working
 
-fn sentence(agreement: Agreement, transfer: Transfer) -> Text {
+fn add_call(edit out: Text, agreement: Agreement, transfer: Transfer) {
   from = agreement.party(transfer.from).name
   to = agreement.party(transfer.from.other()).name
-  "{agreement.name}: {from} {transfer.kind.verb} {agreement.currency} {figure(transfer.amount)} to {to}"
+  add_line(
+    edit out,
+    "{agreement.name}: {from} {transfer.kind.verb} {agreement.currency} {figure(transfer.amount)} to {to}",
+  )
 }
 
-fn no_transfer(agreement: Agreement) -> Text { "{agreement.name}: no transfer" }
+// Returns what's added for each thing that's due, or else a line that says that nothing is.
+fn outline<T>(agreement: Agreement, due: [T], add: fn(edit Text, T)) -> Text {
+  var out = ""
+  for item in due { add(edit out, item) }
+  if due.is_empty() { add_line(edit out, "{agreement.name}: no transfer") }
+  out
+}
 
 // Returns a line for each transfer that's due.
 pub fn calls(agreement: Agreement) -> Text {
-  var out = ""
   transfers = Side.all.filter_map(holder => agreement.transfer(holder))
-  for transfer in transfers { add_line(edit out, sentence(agreement, transfer)) }
-  if transfers.is_empty() { add_line(edit out, no_transfer(agreement)) }
-  out
+  outline(agreement, transfers, (edit out, transfer) => add_call(edit out, agreement, transfer))
 }
 
 fn add_pick(edit out: Text, kind: TransferKind, pick: Pick) {
@@ -41,21 +47,21 @@ fn add_pick(edit out: Text, kind: TransferKind, pick: Pick) {
   add_line(edit out, "  {words} {figure(pick.remainder.abs())}")
 }
 
-// Returns the lines of `calls`, with each transfer's assets beneath it.
-pub fn settled_calls(agreement: Agreement, settlements: [Settlement]) -> Text {
-  var out = ""
-  for settled in settlements {
-    add_line(edit out, sentence(agreement, settled.transfer))
-    match settled.assets {
-      :picked(pick) => add_pick(edit out, settled.transfer.kind, pick)
-      :choices(choices) => for choice in choices {
-        add_line(edit out, "  choice: {choice.asset} worth {figure(choice.market_value)}")
-      }
+fn add_assets(edit out: Text, settled: Settlement) {
+  match settled.assets {
+    :picked(pick) => add_pick(edit out, settled.transfer.kind, pick)
+    :choices(choices) => for choice in choices {
+      add_line(edit out, "  choice: {choice.asset} worth {figure(choice.market_value)}")
     }
   }
+}
 
-  if settlements.is_empty() { add_line(edit out, no_transfer(agreement)) }
-  out
+// Returns the lines of `calls`, with each transfer's assets beneath it.
+pub fn settled_calls(agreement: Agreement, settlements: [Settlement]) -> Text {
+  outline(agreement, settlements, (edit out, settled) => {
+    add_call(edit out, agreement, settled.transfer)
+    add_assets(edit out, settled)
+  })
 }
 
 // Returns a line, without its line break, for each holding that the calls ignore.
