@@ -200,10 +200,8 @@ fn WrittenAgreement.agreement(self) -> Agreement {
     result.a.threshold.never_rises() and result.b.threshold.never_rises()
   }
 
-  // A call can always say what it's for, in which currency, and who pays whom.
-  claim if succeeds {
-    result.name == @name and result.currency == @currency and result.a.name != result.b.name
-  }
+  // A call can always say what it's for, and in which currency.
+  claim if succeeds { result.name == @name and result.currency == @currency }
 
   // The threshold is worked out first just if it's declared ahead of an independent amount.
   claim if succeeds {

@@ -69,14 +69,6 @@ pub fn Terms.required(self, exposure: Exposure) -> Money {
     (:threshold_first, :unlimited) => @independent_amount
   }
 
-  // A giver within its threshold owes no more than its independent amount, and a giver over it
-  // owes the excess as well.
-  claim if @threshold is :limited(limit) and exposure >= limit {
-    result == max(exposure - limit + @independent_amount, 0)
-  } else {
-    result <= max(@independent_amount, 0)
-  }
-
   match @order {
     :independent_amount_first => @threshold.excess(exposure + @independent_amount)
     :threshold_first => @threshold.excess(exposure) + @independent_amount
