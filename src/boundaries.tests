@@ -1,23 +1,13 @@
 import random
 import ./legacy
-import ./margin { TransferTerms }
-import ./money { Rounding }
+import ./samples { sample_terms }
 import ./small
-
-const sample = Terms {
-  order: :independent_amount_first,
-  threshold: :limited(1000),
-  independent_amount: 0,
-  held: 450,
-  deliveries: TransferTerms { minimum: 250, rounding: Rounding { direction: :up, multiple: 100 } },
-  returns: TransferTerms { minimum: 120, rounding: Rounding { direction: :down, multiple: 50 } },
-}
 
 test "each boundary is probed, and so is a cent to either side" {
   // These are zero, the threshold, the two minimums on a return, the point of balance, the old
   // function's first delivery and the agreement's.
   boundary: Money = each(0, 1000, 1200, 1330, 1450, 1650, 1700)
-  expect probe_points(sample).has(boundary + cent * each(-1, 0, 1))
+  expect probe_points(sample_terms).has(boundary + cent * each(-1, 0, 1))
 }
 
 // Says which side of each boundary a calculation is on.
@@ -54,7 +44,7 @@ test "a walk through every cent finds no boundary that isn't probed on both side
 }
 
 test "a leg on which nothing ever changes is probed at both extremes" {
-  points = probe_points(Terms { ..sample, threshold: :unlimited })
+  points = probe_points(Terms { ..sample_terms, threshold: :unlimited })
   expect points.first() == -max_amount and points.last() == max_amount
 }
 

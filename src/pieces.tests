@@ -1,15 +1,12 @@
 import ./money { Multiple, max_amount }
-
-const eligible: Discounts = Map.of_pairs([("cash", 0), ("gilt", 3), ("bond", 50), ("junk", 100)])
+import ./samples { Summary, eligible, summary }
 
 fn holding(asset: Str, market_value: Amount, lot: Multiple = 0.01) -> Holding {
   Holding { asset, market_value, lot }
 }
 
-// Returns the source, market value and value of each piece, and the remainder.
-fn returned(holdings: [Holding], amount: Money) -> (List<(Int, Money, Money)>, Money) {
-  pick = give_back(holdings, eligible, amount)
-  (pick.pieces.map(piece => (piece.source, piece.market_value, piece.value)), pick.remainder)
+fn returned(holdings: [Holding], amount: Money) -> Summary {
+  summary(give_back(holdings, eligible, amount))
 }
 
 test "a returned piece counts for the fall in its holding's value, and not as it would alone" {

@@ -2,21 +2,10 @@ import random
 import ./legacy { Legacy }
 import ./margin { TransferTerms }
 import ./money { Money, Rounding }
+import ./samples { round_up, sample_terms }
 import ./small { SmallTerms }
 
-const round_up = TransferTerms {
-  minimum: 250,
-  rounding: Rounding { direction: :up, multiple: 100 },
-}
-
-const sample = Terms {
-  order: :independent_amount_first,
-  threshold: :limited(1000),
-  independent_amount: 0,
-  held: 0,
-  deliveries: round_up,
-  returns: round_up,
-}
+const sample = Terms { ..sample_terms, held: 0, returns: round_up }
 
 fn Dispute.covers(self, exposure: Exposure) -> Bool {
   @first.exposure <= exposure <= @last.exposure

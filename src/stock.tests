@@ -1,19 +1,12 @@
 import ./money { Multiple, max_amount }
-
-const eligible: Discounts = Map.of_pairs([("cash", 0), ("gilt", 3), ("bond", 50), ("junk", 100)])
+import ./samples { Summary, eligible, summary }
 
 fn entry(asset: Str, market_value: Amount, lot: Multiple = 0.01) -> Entry {
   Entry { party: "Alder", currency: "GBP", left: Holding { asset, market_value, lot } }
 }
 
-// Returns the source, market value and value of each piece, and the remainder.
-fn Stock.deliver(
-  edit self,
-  amount: Money,
-  discounts: Discounts = eligible,
-) -> (List<(Int, Money, Money)>, Money) {
-  pick = @draw("Alder", "GBP", discounts, amount)
-  (pick.pieces.map(piece => (piece.source, piece.market_value, piece.value)), pick.remainder)
+fn Stock.deliver(edit self, amount: Money, discounts: Discounts = eligible) -> Summary {
+  summary(@draw("Alder", "GBP", discounts, amount))
 }
 
 test "a delivery takes the smallest piece that covers it, or else all that's left" {

@@ -1,20 +1,8 @@
 import random
-import ./margin { TransferTerms }
+import ./samples { round_up, sample_terms }
 import ./small
 
-const round_up = TransferTerms {
-  minimum: 250,
-  rounding: Rounding { direction: :up, multiple: 100 },
-}
-
-const sample = Terms {
-  order: :independent_amount_first,
-  threshold: :limited(1000),
-  independent_amount: 20,
-  held: 450,
-  deliveries: round_up,
-  returns: round_up,
-}
+const sample = Terms { ..sample_terms, independent_amount: 20, returns: round_up }
 
 fn joined(lines: [Line]) -> Text { lines.map(line => "{line.label}: {line.value}").join("; ") }
 
