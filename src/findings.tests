@@ -109,7 +109,7 @@ fn check_row(row: Str, leg: Leg, probed: [Int]) -> (Int, Int) {
 
 fn check_table(printed: [Text], band: Band, probed: [Int]) {
   expect printed[..2] == [band.heading, "Exposure | Agreement | Old function | Why"]
-  may_recur = printed.any(row => row.contains(model.recurring_fault))
+  may_recur = printed.any(row => row.contains(model.Fault.delivery_rounding.title))
   expect printed[printed.size - 1].starts_with("Rounding disputes can recur") == may_recur
 
   ranges = printed[2..printed.size - if may_recur { 1 } else { 0 }].map(

@@ -246,42 +246,53 @@ pub fn Leg.agreed_rows(self) -> List<Text> {
   lines + ["Result | {movement_words(@agreed())}"]
 }
 
-pub const recurring_fault = "delivery's rounding on a return"
-
-// A set of faults is a number, with a bit for each of these.
-const fault_titles: List<Text> = [
-  "rounded before the minimum",
-  "threshold after the independent amount",
-  "delivery's minimum on a return",
-  recurring_fault,
-  "returned more than is held",
-]
-
-fn has_fault(faults: Int, position: Int) -> Bool { ((faults >> position) & 1) == 1 }
-
-fn Leg.answer_with(self, faults: Int) -> Int {
-  unrounded = @owed(@deal.is_threshold_first and not has_fault(faults, 1)) - @held_and_awaited()
-  minimum = if unrounded > 0 or has_fault(faults, 2) { @giver.minimum } else { @holder.minimum }
-  rule = if unrounded > 0 or has_fault(faults, 3) { @deal.deliveries } else { @deal.returns }
-  amount = rule.round(unrounded.abs())
-  if (if has_fault(faults, 0) { amount } else { unrounded.abs() }) < minimum { return 0 }
-  if unrounded > 0 { return amount }
-  if amount > @held() and not has_fault(faults, 4) { -@held() } else { -amount }
+// The model's own list of what the old function does wrong, as a report words it.
+pub table Fault     | title: Str {
+  rounds_first      | "rounded before the minimum"
+  threshold_last    | "threshold after the independent amount"
+  delivery_minimum  | "delivery's minimum on a return"
+  delivery_rounding | "delivery's rounding on a return"
+  returns_too_much  | "returned more than is held"
 }
 
-pub fn Leg.old_answer(self) -> Int { @answer_with(0b11111) }
+// A set of faults has a bit for each, so that counting up to `all_faults` tries every set.
+data Faults { bits: Int }
+
+const all_faults = Faults { bits: (1 << Fault.all.size) - 1 }
+
+fn Faults.has(self, fault: Fault) -> Bool { ((@bits >> Int(fault)) & 1) == 1 }
+
+fn Faults.titles(self) -> List<Text> {
+  Fault.all.filter(fault => @has(fault)).map(fault => "{fault.title}")
+}
+
+fn Leg.answer_with(self, faults: Faults) -> Int {
+  is_threshold_first = @deal.is_threshold_first and not faults.has(:threshold_last)
+  unrounded = @owed(is_threshold_first) - @held_and_awaited()
+  is_delivery = unrounded > 0
+  firm = if is_delivery or faults.has(:delivery_minimum) { @giver } else { @holder }
+  rule = if is_delivery or faults.has(:delivery_rounding) {
+    @deal.deliveries
+  } else {
+    @deal.returns
+  }
+
+  amount = rule.round(unrounded.abs())
+  if (if faults.has(:rounds_first) { amount } else { unrounded.abs() }) < firm.minimum { return 0 }
+  if is_delivery { return amount }
+  if amount > @held() and not faults.has(:returns_too_much) { -@held() } else { -amount }
+}
+
+pub fn Leg.old_answer(self) -> Int { @answer_with(all_faults) }
 pub fn Leg.is_disputed(self) -> Bool { @agreed() != @old_answer() }
 pub fn Leg.at(self, exposure: Int) -> Leg { Leg { ..self, exposure } }
 
 // Returns the fewest faults that give the old function's answer.
 pub fn Leg.causes(self) -> List<Text> {
-  var fewest = fault_titles
-  for faults in 0..0b11111 {
-    var titles = List<Text>()
-    for position, title in fault_titles {
-      if has_fault(faults, position) { titles.push(title) }
-    }
-
+  var fewest = all_faults.titles()
+  for bits in 0..all_faults.bits {
+    faults = Faults { bits }
+    titles = faults.titles()
     if titles.size < fewest.size and @answer_with(faults) == @old_answer() { fewest = titles }
   }
 
