@@ -64,7 +64,7 @@ test "each fault gets its simplest example, at today's rating, with the most at 
   ]
 }
 
-test "an answer that no known fault explains is set out too" {
+test "an answer that no known fault explains gets a worked example" {
   Legacy.margin_calls.answer_next(:ok([7]))
   terms = sample.terms(:a)
   case = Case { holder: :a, ratings: [none], terms, probes: probe.compare(terms, [0]), today: none }

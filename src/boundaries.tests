@@ -48,12 +48,12 @@ test "a leg on which nothing ever changes is probed at both extremes" {
   expect points.first() == -max_amount and points.last() == max_amount
 }
 
-test "the search finds any exposure exactly" (target: Exposure) {
+test "the search for a boundary finds any exposure exactly" (target: Exposure) {
   expect lowest_exposure(at => at >= target) == target
   expect lowest_exposure(_ => false) is none
 }
 
-test "the points rise, whatever the terms" (terms: Terms) {
+test "the exposures to probe are in rising order, whatever the terms" (terms: Terms) {
   points = probe_points(terms)
   expect points.size >= 3
   for at in 1..points.size { expect points[at - 1] < points[at] }

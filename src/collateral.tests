@@ -11,7 +11,7 @@ test "an eligible asset counts for its market value less its discount" {
   expect value_of("bond", max_amount) == 975_000_000_000_000
 }
 
-test "a part of a cent is dropped" {
+test "a discounted value is rounded down to a cent" {
   expect value_of("bond", 0.01) == 0
   expect value_of("bond", 1) == 0.97
 }

@@ -42,6 +42,9 @@ test "the known faults account for all that the Python function does" (drawn: Sm
     == exposures.map(exposure => replay(terms, exposure, Fault.all))
 }
 
-test "they account for it at any size" (terms: Terms, exposure: Exposure) {
+test "the known faults account for the Python function's answer at any size" (
+  terms: Terms,
+  exposure: Exposure,
+) {
   expect causes_at(terms, exposure) is not none
 }

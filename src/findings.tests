@@ -54,7 +54,7 @@ test "a new fault that shows only in today's call is still a dispute" {
   expect printed.last_items(3) == ["The old function", "Result | deliver 7.00", ""]
 }
 
-test "a row doesn't blame a known fault for an answer that they don't explain" {
+test "a row blames no known fault for an answer that the known faults don't explain" {
   Legacy.margin_calls.answer_next(:ok([7, 8, 8]))
   terms = plain.terms(:a)
   probes = probe.compare(terms, [1, 1.01, 2])
@@ -193,7 +193,7 @@ fn check_report(deal: Deal) {
   check_examples(paragraphs, bands, asked.flat_map(leg => leg.causes()))
 }
 
-test "the printed report matches the model" {
+test "a probe's printed report matches the model's" {
   set_time_limit(120s)
   var rng = random.new(3)
   for _ in 0..600 { check_report(model.random_deal(edit rng)) }

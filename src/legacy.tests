@@ -8,21 +8,23 @@ const sample = Inputs {
   rounding: Rounding { direction: :up, multiple: 100 },
 }
 
-test "a delivery is what's over the threshold, less what's held, rounded" {
+test "the old function delivers what's over the threshold, less what's held, rounded" {
   expect ask(sample, [1450, 1750, 1750.01]) == [0, 300, 400]
 }
 
-test "it rounds before testing the minimum" { expect ask(sample, [1650, 1650.01]) == [0, 300] }
+test "the old function rounds before testing the minimum" {
+  expect ask(sample, [1650, 1650.01]) == [0, 300]
+}
 
-test "a return is rounded as a delivery is, even beyond what's held" {
+test "the old function rounds a return as it does a delivery, even beyond what's held" {
   expect ask(sample, [1140, 0]) == [-400, -500]
 }
 
-test "an unlimited threshold is never passed" {
+test "the old function never passes an unlimited threshold" {
   expect ask(Inputs { ..sample, threshold: none, held_and_awaited: 0 }, [money.max_amount]) == [0]
 }
 
-test "the largest figures keep their cents" {
+test "the largest figures keep their cents on the way to Python and back" {
   inputs = Inputs { ..sample, independent_amount: money.max_amount, rounding: money.no_rounding }
   expect ask(inputs, [999_999_999_999_999.99]) == [1_999_999_999_998_549.99]
 }

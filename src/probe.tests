@@ -112,13 +112,13 @@ test "only real disputes are listed, and all but those of rounding alone" (drawn
   check_against_every_exposure(drawn.terms())
 }
 
-test "with one rounding for both, every dispute is listed" (drawn: SmallTerms) {
+test "with deliveries and returns rounded alike, every dispute is listed" (drawn: SmallTerms) {
   var terms = drawn.terms()
   terms.returns.rounding = terms.deliveries.rounding
   check_against_every_exposure(terms)
 }
 
-test "both hold for evenly spread terms" {
+test "evenly spread terms list only real disputes, and miss none but those of rounding alone" {
   set_time_limit(120s)
   var rng = random.new(1)
   for _ in 0..1000 {
@@ -130,7 +130,7 @@ test "both hold for evenly spread terms" {
 }
 
 // A dispute is easiest to miss where one answer changes at every cent and the other seldom does.
-test "they hold where only one kind of transfer is rounded" {
+test "the right disputes are listed where only one kind of transfer is rounded" {
   set_time_limit(120s)
   var rng = random.new(2)
   for _ in 0..1000 {
@@ -142,7 +142,7 @@ test "they hold where only one kind of transfer is rounded" {
 }
 
 // The boundaries move with the threshold, so some of them end up beyond the largest exposure.
-test "they hold up to the largest exposure" {
+test "the right disputes are listed up to the largest exposure" {
   set_time_limit(120s)
   var rng = random.new(3)
   exposures = small.exposures().filter_map(exposure => Exposure.of(money.max_amount - exposure))

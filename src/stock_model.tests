@@ -1,5 +1,5 @@
-// A model of `settle`, written from the ticket's words. It counts in whole cents, tries every
-// piece in turn, and calls nothing of the program's.
+// A model of `settle`, written from its rules in README.md and NOTES.md. It counts in whole cents,
+// tries every piece in turn, and calls nothing of the program's.
 import random
 import ./draft { Draft }
 import ./model { dollars }

@@ -103,11 +103,11 @@ fn follow_both_ways(terms: Terms, exposures: [Exposure]) {
   }
 }
 
-test "the lines lead to the result, at any size" (terms: Terms, exposure: Exposure) {
+test "a working's lines lead to its result, at any size" (terms: Terms, exposure: Exposure) {
   follow_both_ways(terms, [exposure])
 }
 
-test "the lines lead to the result at every cent of evenly spread terms" {
+test "a working's lines lead to its result at every cent of evenly spread terms" {
   set_time_limit(120s)
   var rng = random.new(1)
   for _ in 0..200 {

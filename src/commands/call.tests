@@ -128,7 +128,7 @@ test "the minimum and the rounding apply to what's left after what's awaited" wi
   )
 }
 
-test "party b can await too, and what's awaited takes no discount" with scenarios {
+test "party b can await collateral, and what's awaited takes no discount" with scenarios {
   elm = Draft {
     name: "elm",
     exposure: "-2000000",
@@ -166,7 +166,7 @@ test "what's awaited can bring on a return, but only of what's held" with scenar
   )
 }
 
-test "a return that's cut may be below the minimum, but an unrounded one may not" with scenarios {
+test "a return may be cut to below the minimum, but a last balance below it stays" with scenarios {
   with_cash = party("Alder", holds: [holding("cash", "400000")], awaiting: "600000")
   with_gilt = party("Alder", holds: [holding("gilt", "50")], awaiting: "600000")
   with_nothing = party("Alder", awaiting: "600000")

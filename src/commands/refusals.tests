@@ -134,7 +134,8 @@ test "an exposure that's too long to be read as money is refused with the range"
   check_refused_with_range("{each("", "-")}{"9".repeat(each(16..=40))}")
 }
 
-test "an exposure that's too long to be read is told its range and its places" with scenarios {
+test "the refusal of a very long exposure gives both the range and the decimal places"
+    with scenarios {
   with_book(() => {
     exposure = "1000000000000000000000000000000"
     rule = "must be -1000000000000000 to 1000000000000000, with at most 2 decimal places"

@@ -197,8 +197,7 @@ test "what's awaited takes nothing from the stock" with scenarios {
   })
 }
 
-test "an entry that one agreement skips goes to the next, whole if its lot is larger"
-    with scenarios {
+test "an entry that one agreement skips is delivered under the next" with scenarios {
   with_book(() => {
     cash_only = may_give(`{"gilt": 100, "cash": 0}`, `{}`)
     gilts_only = may_give(`{"gilt": 3}`, `{}`)
