@@ -19,26 +19,37 @@
 16. A return never lowers the value held by more than the call.
 
 ## Other rules
-**Books and calls**
-- Each party's collateral is worked out separately, with its own test of the minimum. So when the exposure changes sides, one party may both return and deliver.
-- To the nearest multiple, a half rounds up.
-- Each holding's discounted value is rounded down to a cent, before anything is added up or compared with a minimum.
-- An asset is eligible only if the giver's list has exactly its name.
-- A party has one rating, on the scale of S&P and Fitch.
-- All of an agreement's figures are in its one currency, with at most two decimal places, and a discount has at most four. More are refused, and never rounded.
+**Books**
+- A book's mistakes include an unknown field, a repeated step, and a bad `lot` even for the commands that ignore lots. An option that's given twice is a mistake too, even with the same value.
+- All of an agreement's figures are in its one currency, with at most two decimal places, and a discount has at most four. More are refused, and never rounded. A lot is above zero.
 - No figure, nor the total of a party's holdings at market value and what it awaits, may exceed 1,000,000,000,000,000, so that no sum can overflow. An exposure that's over it is refused with its range. A stock's total has no limit.
-- A name that has only white space and zero-width characters is blank.
-- Every control character in a name is printed as U+FFFD. Two assets may print alike. A stock's names, and the one after `--agreement`, have to match the book's exactly, and not just print the same.
-- A book with any mistake is refused whole. That includes an unknown field, a repeated step, and a bad `lot` even for the commands that ignore lots.
+- No name of an agreement, a party, a currency or an asset may be blank, which is to have only white space and zero-width characters.
+- Every control character is printed as U+FFFD. Two agreements, or an agreement's two parties, are refused if their names then print alike, but two assets aren't. A stock's names, and the one after `--agreement`, have to match the book's exactly.
+- One party may be in many agreements. In each it has one rating, on the scale of S&P and Fitch.
+- A schedule that rises is refused whatever today's rating is. Equal thresholds are fine, and `"unlimited"` is larger than any amount.
+
+**Calls**
+- Each party's collateral has its own test of the minimum. So when the exposure changes sides, one party may both return and deliver.
+- To the nearest multiple, a half rounds up.
+- Each holding's discounted value is rounded down to a cent, before anything is added up or compared with a minimum. An asset with a discount of 100% is still eligible.
+- What's awaited is zero by default, takes no discount, and takes nothing from the stock.
+- A working has a line for the net independent amount or the value awaited only if it isn't zero.
+- Warnings come whether or not a transfer is due, in the book's order, with a's holdings before b's.
 
 **Probing**
-- The old function is given the threshold in force and the discounted value held, so a dispute is never about how those figures were worked out.
-- The old function's answer has to be a Decimal or an int, in whole cents. Anything else, such as a float or a string, is no answer. `probe` doesn't ask again.
-- In a range, "up to" and "from" reach the limit on a figure.
+- The boundaries are the threshold, each minimum, the point of balance, the nearest rounding steps, and the point where the old answer passes the agreement's under the threshold. In a range, "up to" and "from" reach the limit on a figure.
+- Today's call is worked both ways if it's disputed, followed by an example of each other fault.
+- The old function is given the agreement's own threshold in force and net independent amount. As the value held, it's given the discounted value held plus the value awaited. So a dispute is never about how those were worked out, and if it would return what's only awaited, the cause is "returned more than is held".
+- The old function fails to answer if it raises an exception, exits, hangs or can't be loaded, if its process dies during a call, or if it gives anything but a Decimal or an int in whole cents. `probe` doesn't ask again, and the reports that it has printed stay.
+- If Python dies during a call, Stet's runtime logs a stack trace ahead of the message. If it dies between two calls, it's started again and the probe carries on.
 
 **Settling**
-- A lot may be larger than its entry or holding, which then moves whole or not at all.
+- A stock's names and figures follow a book's rules, and each of its parties has to be in one of the book's agreements, even with `--agreement`.
+- A piece of an entry or a holding is a whole number of lots, or all that's left of it, even if that's less than a lot. Minimums and rounding aren't applied again to pieces.
+- From each entry, a delivery takes the smallest piece that covers what's still owed, or else all that's left. The piece counts as a new holding would.
+- From each holding, a return takes the largest piece that counts for no more than is still to be returned, and it stops when nothing is. The piece counts for the fall in its holding's discounted value.
+- An entry or a holding is skipped if it's ineligible, or if all that's left counts for nothing. A skipped entry is still there for the next agreement, whose discount may differ.
+- What one agreement takes is gone for the next, even if it ends short. Nothing that's delivered or returned joins the stock.
 - An entry that's worth nothing, or has been used up, is still an entry, so its party gets no choices.
-- An entry that one agreement skips is still there for the next, whose discount may differ.
-- Choices ignore lots, and take nothing from the stock.
-- With `--agreement`, the stock's parties are still checked against the whole book. Only that agreement's warnings are printed, and only its shortfall changes the exit code.
+- A choice is the least market value of an asset that covers the whole delivery, unless that's over the limit on a figure. Choices ignore lots, and take nothing from the stock. With no choice, the delivery is short by its whole amount.
+- With `--agreement`, only that agreement's warnings are printed, and only its shortfall changes the exit code.
